@@ -1,0 +1,84 @@
+// Who lives on the reef, and how a neighbor decides who has come in.
+import ./senses { Point, Sense, distance, point }
+import ./wardrobe { Outfit }
+
+// Everyone that the crab can be taken for, from the most famous to the least.
+pub table Identity | label: Str    | color: Point  | outline: Point | smell: Point {
+  admiral          | "the Admiral" | point(3, 0)   | point(2, 3)    | point(-1, 3)
+  duchess          | "the Duchess" | point(1, -3)  | point(2, -3)   | point(3, -1)
+  bishop           | "the Bishop"  | point(1, 3)   | point(-2, 3)   | point(2, 2)
+  diva             | "the Diva"    | point(-2, -2) | point(3, 0)    | point(0, -3)
+  taxman           | "the Taxman"  | point(-3, 1)  | point(-3, -2)  | point(-3, 0)
+  you              | "you"         | point(0, 0)   | point(0, 0)    | point(0, 0)
+}
+
+pub const celebrities: List<Identity> = [:admiral, :duchess, :bishop, :diva, :taxman]
+
+pub fn Identity.position(self, sense: Sense) -> Point {
+  match sense {
+    :color => @color
+    :outline => @outline
+    :smell => @smell
+  }
+}
+
+pub table Neighbor | label: Str | sense: Sense | has_met: (Identity, Identity, Identity) {
+  polly            | "Polly"    | :color       | (:admiral, :duchess, :bishop)
+  otto             | "Otto"     | :outline     | (:admiral, :diva, :taxman)
+  maureen          | "Maureen"  | :smell       | (:admiral, :bishop, :taxman)
+  pablo            | "Pablo"    | :color       | (:admiral, :duchess, :taxman)
+  shelley          | "Shelley"  | :outline     | (:duchess, :bishop, :diva)
+  finn             | "Finn"     | :smell       | (:duchess, :diva, :taxman)
+}
+
+// Each neighbor knows three of the celebrities, and you.
+pub fn Neighbor.knows(self, identity: Identity) -> Bool {
+  (first, second, third) = @has_met
+  identity == first or identity == second or identity == third or identity == :you
+}
+
+pub fn Neighbor.acquaintances(self) -> List<Identity> {
+  Identity.all.filter(identity => @knows(identity))
+}
+
+// Who the neighbor thinks of, on meeting someone at this spot on its chart.
+pub fn Neighbor.closest_to(self, spot: Point) -> Identity {
+  claim @knows(result)
+  claim every other: Identity {
+    if @knows(other) { @gap(spot, result) <= @gap(spot, other) }
+  }
+
+  // A tie goes to the more famous.
+  claim every other: Identity {
+    if @knows(other) and @gap(spot, other) == @gap(spot, result) { Int(result) <= Int(other) }
+  }
+
+  (first, second, third) = @has_met
+  @closer(spot, @closer(spot, @closer(spot, first, second), third), :you)
+}
+
+fn Neighbor.closer(self, spot: Point, famous: Identity, other: Identity) -> Identity {
+  if @gap(spot, other) < @gap(spot, famous) { other } else { famous }
+}
+
+fn Neighbor.gap(self, spot: Point, identity: Identity) -> Int {
+  distance(spot, identity.position(@sense))
+}
+
+// Who the neighbor takes a crab in this outfit for.
+pub fn Neighbor.recognize(self, outfit: Outfit) -> Identity { @closest_to(outfit.position(@sense)) }
+
+// What a neighbor can't sense makes no difference to it.
+pub proof fn only_one_sense_matters(neighbor: Neighbor, a: Outfit, b: Outfit) {
+  claim if a.position(neighbor.sense) == b.position(neighbor.sense) {
+    neighbor.recognize(a) == neighbor.recognize(b)
+  }
+}
+
+// Nobody is mistaken about a bare crab, or about a celebrity whom they know.
+pub proof fn originals_are_recognized(neighbor: Neighbor, identity: Identity) {
+  claim neighbor.recognize(Outfit {}) == :you
+  claim if neighbor.knows(identity) {
+    neighbor.closest_to(identity.position(neighbor.sense)) == identity
+  }
+}
