@@ -1,0 +1,50 @@
+// One visit: whether it's allowed, and who sees through the disguise.
+import ./citizens { Identity, Neighbor }
+import ./deeds { Deed, Place }
+import ./wardrobe { Outfit, Piece }
+
+// The crab makes one visit on each tide. So does one of the real celebrities, who walks in just
+// after whatever the crab has done there.
+pub table Tide | label: Str    | caller: Identity | calls_at: Place {
+  first        | "First tide"  | :admiral         | :bakery
+  second       | "Second tide" | :bishop          | :bandstand
+  third        | "Third tide"  | :taxman          | :post_office
+  fourth       | "Fourth tide" | :diva            | :clinic
+  fifth        | "Last tide"   | :duchess         | :studio
+}
+
+pub data Visit { tide: Tide, outfit: Outfit, deed: Deed }
+
+// What gave a disguise away: a piece that came loose, or the original in the same room.
+pub type Evidence = slip(tide: Tide, piece: Piece) | double(tide: Tide) | double_at_ball
+
+pub fn Visit.is_allowed(self) -> Bool {
+  needed = @deed.needs else return true
+  @deed.place.host.recognize(@outfit) == needed
+}
+
+// The evidence, if the neighbor sees any on this visit, that whoever it took the crab for is a
+// disguise.
+pub fn Visit.evidence_for(self, neighbor: Neighbor) -> Evidence? {
+  claim (result is not none) == reveals(self, neighbor, neighbor.recognize(@outfit))
+
+  seeming = neighbor.recognize(@outfit)
+  if not @deed.place.has(neighbor) or seeming == :you { return none }
+  if @deed.shakes is some(slot) and @outfit.at(slot) is some(piece) {
+    if neighbor.recognize(@outfit.without(slot)) != seeming { return :slip(@tide, piece) }
+  }
+
+  if @tide.calls_at == @deed.place and @tide.caller == seeming { :double(@tide) } else { none }
+}
+
+// The rule for evidence. A neighbor has to be there, and to be taking the crab for the celebrity.
+// Then either the crab turns into someone else before its eyes, or there are two of them.
+pub spec fn reveals(visit: Visit, neighbor: Neighbor, celebrity: Identity) -> Bool {
+  place = visit.deed.place
+  is_there = place.host == neighbor or place.onlooker == neighbor
+  is_fooled = celebrity != :you and neighbor.recognize(visit.outfit) == celebrity
+  sees_change =
+    visit.deed.shakes is some(slot) and neighbor.recognize(visit.outfit.without(slot)) != celebrity
+  sees_two = visit.tide.calls_at == place and visit.tide.caller == celebrity
+  is_there and is_fooled and (sees_change or sees_two)
+}
