@@ -1,0 +1,89 @@
+// One game: five visits and then the ball. A season holds only what the player chose. What the
+// neighbors believe is worked out from that, in memories.stet.
+import ./deeds { Deed }
+import ./visits { Tide, Visit }
+import ./wardrobe { Outfit, Piece, Slot }
+
+pub const tide_count = 5
+
+pub type Season { pub readonly visits: List<Visit>, pub readonly ball_outfit: Outfit? }
+  claim @visits.size <= tide_count
+  claim every i, visit in @visits { Int(visit.tide) == i and visit.is_allowed() }
+  // No deed is done twice, and nothing is worn before it has been come by.
+  claim every i, visit in @visits {
+    every earlier in 0..i { @visits[earlier].deed != visit.deed }
+  }
+  claim every i, visit in @visits { can_dress(@visits[..i], visit.outfit) }
+  claim if @ball_outfit is some(outfit) {
+    @visits.size == tide_count and can_dress(@visits, outfit)
+  }
+
+pub type Refusal = wrong_time | not_owned | not_allowed | already_done
+
+pub fn Season.new() -> Season { Season { visits: [], ball_outfit: none } }
+
+// The tide of the next visit, or none once it's time for the ball.
+pub fn Season.tide(self) -> Tide? { Tide.all.get(@visits.size) }
+
+pub fn Season.has_done(self, deed: Deed) -> Bool { @visits.any(visit => visit.deed == deed) }
+
+pub fn Season.owns(self, piece: Piece) -> Bool { is_owned(@visits, piece) }
+
+fn is_owned(visits: [Visit], piece: Piece) -> Bool {
+  piece.is_starter or visits.any(visit => visit.deed.kind == :blunder(piece))
+}
+
+fn can_dress(visits: [Visit], outfit: Outfit) -> Bool {
+  can_wear(visits, outfit.head) and can_wear(visits, outfit.back) and can_wear(visits, outfit.claws)
+}
+
+fn can_wear(visits: [Visit], worn: Piece?) -> Bool { is_owned(visits, worn else return true) }
+
+// The outfit, less any piece that the crab doesn't own.
+pub fn Season.wearable(self, outfit: Outfit) -> Outfit {
+  claim can_dress(@visits, result)
+  claim if can_dress(@visits, outfit) { result == outfit }
+
+  Outfit {
+    head: if can_wear(@visits, outfit.head) { outfit.head } else { none },
+    back: if can_wear(@visits, outfit.back) { outfit.back } else { none },
+    claws: if can_wear(@visits, outfit.claws) { outfit.claws } else { none },
+  }
+}
+
+pub fn Season.visit(edit self, outfit: Outfit, deed: Deed) {
+  spec is_welcome = deed.needs is none or deed.needs == deed.place.host.recognize(outfit)
+  spec has_time = old @visits.size < tide_count
+  claim succeeds
+    == (has_time and is_welcome and can_dress(old @visits, outfit) and not old @has_done(deed))
+  claim if fails { identical(self, old self) }
+  claim if succeeds {
+    @visits == old @visits + [Visit { tide: Tide.all[old @visits.size], outfit, deed }]
+  }
+
+  visit = Visit { tide: @tide() else fail Refusal.wrong_time, outfit, deed }
+  if not can_dress(@visits, outfit) { fail Refusal.not_owned }
+  if not visit.is_allowed() { fail Refusal.not_allowed }
+  if @has_done(deed) { fail Refusal.already_done }
+  @visits.push(visit)
+}
+
+pub fn Season.enter_ball(edit self, outfit: Outfit) {
+  spec is_time = old @visits.size == tide_count and old @ball_outfit is none
+  claim succeeds == (is_time and can_dress(@visits, outfit))
+  claim if fails { identical(self, old self) } else { @ball_outfit == outfit }
+  claim @visits == old @visits
+
+  if @visits.size < tide_count or @ball_outfit is not none { fail Refusal.wrong_time }
+  if not can_dress(@visits, outfit) { fail Refusal.not_owned }
+  @ball_outfit = outfit
+}
+
+// Takes back the player's last choice, which is the entrance to the ball or else a visit.
+pub fn Season.turn_back(edit self) {
+  claim @ball_outfit is none
+  claim if old @ball_outfit is none { @visits == (old @visits)[..max(0, old @visits.size - 1)] }
+  claim if old @ball_outfit is not none { @visits == old @visits }
+
+  if @ball_outfit is none { @visits.pop() } else { @ball_outfit = none }
+}
