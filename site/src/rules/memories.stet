@@ -1,0 +1,96 @@
+// Who each neighbor believes did what.
+import ./citizens { Identity, Neighbor }
+import ./deeds { Deed }
+import ./season { Season }
+import ./visits { Evidence, Tide, reveals }
+
+// What one neighbor remembers of one deed. `evidence` is the first that it has seen, since then,
+// that the celebrity it took the crab for was a disguise.
+pub data Memory {
+  tide: Tide,
+  witness: Neighbor,
+  deed: Deed,
+  taken_for: Identity,
+  evidence: Evidence?,
+}
+
+pub fn Memory.credited_to(self) -> Identity {
+  if @evidence is none { @taken_for } else { :you }
+}
+
+// What a neighbor who was at the season's visit number `at` now remembers of it.
+pub fn recall(season: Season, at: Size, witness: Neighbor) -> Memory {
+  require at < season.visits.size
+
+  spec perceived = witness.recognize(season.visits[at].outfit)
+  claim result.witness == witness and result.taken_for == perceived
+  claim result.deed == season.visits[at].deed and result.tide == season.visits[at].tide
+
+  // A deed stays with whoever was perceived, until this very witness sees evidence.
+  claim result.credited_to()
+    == if has_seen_through(season, at, witness, perceived) { :you } else { perceived }
+
+  visit = season.visits[at]
+  taken_for = witness.recognize(visit.outfit)
+  evidence = first_evidence(season, at, witness, taken_for)
+  Memory { tide: visit.tide, witness, deed: visit.deed, taken_for, evidence }
+}
+
+// All the originals are at the ball, so whoever takes the crab for one there sees two of them.
+spec fn has_seen_through(
+  season: Season,
+  from: Int,
+  witness: Neighbor,
+  celebrity: Identity,
+) -> Bool {
+  on_a_visit = any i in from..season.visits.size { reveals(season.visits[i], witness, celebrity) }
+  at_the_ball = season.ball_outfit is some(outfit) and witness.recognize(outfit) == celebrity
+  celebrity != :you and (on_a_visit or at_the_ball)
+}
+
+fn first_evidence(season: Season, from: Size, witness: Neighbor, seeming: Identity) -> Evidence? {
+  claim (result is not none) == has_seen_through(season, from, witness, seeming)
+
+  if seeming == :you { return none }
+  for at in from..season.visits.size {
+    visit = season.visits[at]
+    if witness.recognize(visit.outfit) != seeming { continue }
+    if visit.evidence_for(witness) is some(evidence) { return evidence }
+  }
+
+  if witness.recognize(try season.ball_outfit) == seeming { :double_at_ball } else { none }
+}
+
+// Everything that anyone remembers, oldest first.
+pub fn memories(season: Season) -> List<Memory> {
+  // Each deed is remembered by the two who were there, and by nobody else.
+  claim result.size == 2 * season.visits.size
+  claim every at, visit in season.visits {
+    result[2 * at] == recall(season, at, visit.deed.place.host)
+      and result[2 * at + 1] == recall(season, at, visit.deed.place.onlooker)
+  }
+
+  var all = List<Memory>()
+  for at, visit in season.visits {
+    all.push(recall(season, at, visit.deed.place.host))
+    all.push(recall(season, at, visit.deed.place.onlooker))
+  }
+
+  all
+}
+
+// What must never happen to a memory when the crab makes another visit.
+pub proof fn no_rewriting_history(earlier: Season, later: Season, at: Size, witness: Neighbor) {
+  require later.visits.size == earlier.visits.size + 1 and at < earlier.visits.size
+  require every i, visit in earlier.visits { later.visits[i] == visit }
+
+  spec was = recall(earlier, at, witness).credited_to()
+  spec now = recall(later, at, witness).credited_to()
+  spec latest = later.visits[earlier.visits.size]
+
+  // A deed never passes from one celebrity to another, or from the crab back to a celebrity.
+  claim now == was or now == :you
+
+  // Word doesn't travel, so a neighbor who wasn't there learns nothing.
+  claim if later.ball_outfit is none and not latest.deed.place.has(witness) { now == was }
+}
