@@ -20,3 +20,13 @@ pub fn five_chores() -> Season {
     (bare, :turn_pages),
   ])
 }
+
+pub const perfect_moves: List<(Outfit, Deed)> = [
+  (Outfit { head: :fire_sponge, back: :violet_frill, claws: :vent_stones }, :order_queue),
+  (Outfit { head: :fire_sponge, back: :kelp_cloak, claws: :sea_mint }, :lend_bells),
+  (Outfit { head: :tube_sponge, back: :kelp_cloak }, :enter_tuba),
+  (Outfit { head: :fire_sponge, back: :violet_frill, claws: :pom_poms }, :declare_genius),
+  (Outfit { head: :fire_sponge, back: :staghorn, claws: :vent_stones }, :escort_mail),
+]
+
+pub const perfect_ball_outfit = Outfit { head: :fire_sponge, back: :staghorn, claws: :vent_stones }

@@ -1,0 +1,62 @@
+import ./deeds { Deed }
+import ./plays { bare, five_chores, perfect_ball_outfit, perfect_moves, play }
+import ./wardrobe { Outfit }
+
+fn your_hearts(season: Season) -> List<Int> { Neighbor.all.map(it => hearts(season, :you, it)) }
+
+fn at_ball(take season: Season, outfit: Outfit) -> Season {
+  season.enter_ball(outfit)
+  season
+}
+
+test "one heart isn't enough for a vote" {
+  season = at_ball(five_chores(), bare)
+  expect your_hearts(season) == [1, 1, 1, 1, 1, 0]
+  expect votes(season) == 0 and ending(season) == :turned_away
+}
+
+test "all six votes can be won" {
+  season = at_ball(play(perfect_moves), perfect_ball_outfit)
+  expect your_hearts(season) == [2, 2, 2, 2, 2, 2]
+  expect ending(season) == :guest_of_honor
+
+  // The Diva is left with Otto's grudge, the Bishop with Shelley's and the Taxman with Finn's.
+  expect Identity.all.map(it => reputation(season, it)) == [0, 0, -3, -2, -2, 12]
+}
+
+test "four votes get an invitation, and three don't" {
+  undisguised = at_ball(play(perfect_moves), bare)
+  expect your_hearts(undisguised) == [2, 0, 0, 2, 3, 2]
+  expect ending(undisguised) == :invited
+
+  // Shelley sees two Bishops, and realizes who was in the tuba.
+  found_out = at_ball(play(perfect_moves), Outfit { head: :tube_sponge })
+  expect your_hearts(found_out) == [2, 0, 0, 2, 0, 2]
+  expect ending(found_out) == :turned_away
+}
+
+test "a promise counts against the crab who owns up to it without the piece" {
+  season = at_ball(play(perfect_moves), Outfit { head: :fire_sponge })
+  expect hearts(season, :you, :otto) == -2
+
+  // Maureen isn't fooled by the hat alone, so she still holds the Admiral to it.
+  expect hearts(season, :you, :maureen) == 0
+  expect hearts(season, :admiral, :maureen) == 2
+}
+
+// Tries every set of deeds from here on. Their order makes no difference to a bare crab.
+fn most_honest_votes(season: Season, deeds: [Deed]) -> Int {
+  if season.tide() is none { return votes(at_ball(season, bare)) }
+  var most = 0
+  for i, deed in deeds {
+    var next = copy season
+    next.visit(bare, deed) catch _ { panic("a bare crab may do this") }
+    most = max(most, most_honest_votes(next, deeds[i + 1..]))
+  }
+
+  most
+}
+
+test "a crab who never dresses up can't get in" {
+  expect most_honest_votes(Season(), Deed.all.filter(deed => deed.needs is none)) == 3
+}
