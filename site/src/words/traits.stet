@@ -1,0 +1,27 @@
+// Puts what a piece does into words.
+import ../rules/senses { Sense }
+import ../rules/wardrobe { Piece }
+
+// Such as "spiky, very tall". It's empty if the piece makes no difference to the sense.
+pub fn describe(piece: Piece, sense: Sense) -> Text {
+  shift = piece.shift(sense)
+  leanings = [leaning(shift.x, sense.left, sense.right), leaning(shift.y, sense.down, sense.up)]
+  leanings.filter(words => not words.is_empty()).join(", ")
+}
+
+pub fn describe_fully(piece: Piece) -> Text {
+  Sense.all.map(sense => describe(piece, sense)).filter(words => not words.is_empty()).join(" · ")
+}
+
+fn leaning(amount: Int, below: Str, above: Str) -> Text {
+  word = if amount < 0 { below } else { above }
+  match amount.abs() {
+    0 => ""
+    1 => word
+    else => "very {word}"
+  }
+}
+
+expect describe_fully(:fire_sponge) == "very red · spiky, very tall · smoky"
+expect describe_fully(:vent_stones) == "red · very smoky"
+expect describe_fully(:kelp_cloak) == "green · very smooth, wide · very rank"
