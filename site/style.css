@@ -32,6 +32,22 @@ h1, h2, h3 { font-family: var(--font-heading); font-weight: 700; letter-spacing:
 .inked .smoke { fill: none; stroke: #aab4c2; stroke-width: 5; opacity: 0.85; }
 .swatch { display: block; width: 100%; height: auto; aspect-ratio: 1; }
 
+.stage { display: block; width: 100%; border-radius: 1rem; background: #6cc5cf; }
+.stage text { text-anchor: middle; }
+.shadow { fill: #22304a; opacity: 0.16; }
+.name-tag { font: 700 17px var(--font-sans); fill: var(--ink); }
+.bubble { fill: var(--tint, #fff); stroke: var(--ink); stroke-width: 3; }
+.ribbon { fill: var(--ink); }
+.ribbon-text { font: 700 18px var(--font-heading); fill: #fff; }
+
+.portrait { flex: none; width: var(--portrait, 2.5rem); height: var(--portrait, 2.5rem); border-radius: 50%; background: var(--tint, #c6e6e6); overflow: hidden; }
+.tint-admiral { --tint: #ffcfc4; }
+.tint-duchess { --tint: #e2d2fb; }
+.tint-bishop { --tint: #ffeaa6; }
+.tint-diva { --tint: #bdeef5; }
+.tint-taxman { --tint: #d3ecb6; }
+.tint-you { --tint: #f6f1e7; }
+
 .worn { transform-box: fill-box; transform-origin: 50% 100%; }
 .worn.loose { transform: translate(34px, -58px) rotate(32deg); }
 
@@ -39,6 +55,8 @@ h1, h2, h3 { font-family: var(--font-heading); font-weight: 700; letter-spacing:
   .worn { animation: plop 0.35s ease-out; }
   .worn.loose { animation: come-loose 0.9s 0.2s ease-out backwards; }
   .arm { transform-origin: 54px -56px; animation: wave 2.6s ease-in-out infinite alternate; }
+  .bobbing { animation: bob 2.2s ease-in-out infinite alternate; }
+  .popping { animation: pop 0.35s ease-out; }
   .eye { animation: blink 5s infinite; }
 }
 
@@ -46,3 +64,5 @@ h1, h2, h3 { font-family: var(--font-heading); font-weight: 700; letter-spacing:
 @keyframes come-loose { from { transform: none; } }
 @keyframes wave { from { rotate: -3deg; } to { rotate: 6deg; } }
 @keyframes blink { 0%, 95%, 100% { scale: 1; } 97.5% { scale: 1 0.1; } }
+@keyframes bob { to { translate: 0 -6px; } }
+@keyframes pop { from { scale: 0.5; } 70% { scale: 1.1; } }

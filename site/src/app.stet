@@ -1,17 +1,18 @@
+import widgets/tabs
 import widgets/tooltips
-import ./art/crab { Crab }
 import ./game
+import ./parts/place_tabs { PlaceTabs }
+import ./parts/stage { Room }
 import ./parts/wardrobe_panel { Wardrobe }
 
 view Page() {
   <main class="light reef">
     <h1>"Mistaken for the Admiral"</h1>
-    <div class="workbench">
-      <svg viewBox="-300 -240 600 260" role="img" aria-label="The crab">
-        <Crab outfit={game.outfit}/>
-      </svg>
+    <PlaceTabs/>
+    <tabs.Panel id="places" class="workbench">
+      <Room place={game.place} outfit={game.outfit}/>
       <Wardrobe/>
-    </div>
+    </tabs.Panel>
     <tooltips.Tooltips/>
   </main>
 }

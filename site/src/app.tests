@@ -17,3 +17,14 @@ test "the crab wears one piece in each slot, and the racks say what it does" {
   expect tab.count(css(".crab [data-piece=fire_sponge]")) == 0
   expect tab.is_disabled("Urchin")
 }
+
+test "the two neighbors in a room can take one costume for two celebrities" {
+  tab = open_tab("/")
+  expect tab.texts(css(".thought text")) == ["Just you", "Just you"]
+  for piece in ["Fire sponge", "Violet frill", "Vent stones"] { tab.click(piece) }
+  expect tab.texts(css(".thought text")) == ["Admiral", "Diva"]
+
+  tab.click(css("[role=tab]", text: "Post Office"))
+  expect tab.texts(css(".name-tag")) == ["Otto · outline", "Maureen · smell"]
+  expect tab.texts(css(".thought text")) == ["Diva", "Bishop"]
+}

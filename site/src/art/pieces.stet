@@ -68,13 +68,13 @@ view SeaLettuce() {
 }
 
 view SugarKelp() {
-  <rect fill="#f48fc0" x="-50" y="-108" width="100" height="28" rx="14"/>
-  <rect fill="#f9b1d4" x="-36" y="-130" width="72" height="26" rx="13"/>
-  <path fill="#fdd3e6" d="M-20 -127 Q-24 -146 -4 -148 Q6 -150 6 -160 Q26 -144 20 -127Z"/>
-  <Spots
-    color="#fff"
-    at={[(-32, -95, 3), (-6, -91, 3), (26, -95, 3), (-14, -118, 3), (16, -116, 3)]}
+  <path fill="#f48fc0" d="M-54 -84 C-64 -152 64 -152 54 -84 Q0 -74 -54 -84Z"/>
+  <path
+    fill="#fff0f7"
+    d="M-50 -108 C-34 -144 34 -144 50 -108 Q42 -94 30 -106 Q18 -88 4 -104 Q-10 -90 -22 -105 Q-38 -92 -50 -108Z"
   />
+  <Spots color="#f48fc0" at={[(-24, -118, 3), (0, -117, 3), (24, -119, 3)]}/>
+  <circle fill="#e5405f" cy="-143" r="11"/>
 }
 
 view Urchin() {

@@ -1,0 +1,63 @@
+// Picks the right drawing for anyone on the reef, either whole or as a round portrait.
+import ../rules/citizens { Identity, Neighbor }
+import ../rules/wardrobe { Outfit }
+import ./celebrities
+import ./crab { Crab }
+import ./neighbors
+
+pub view IdentityFigure(identity: Identity) {
+  <g class="inked">
+    match identity {
+      :admiral => <celebrities.Admiral/>
+      :duchess => <celebrities.Duchess/>
+      :bishop => <celebrities.Bishop/>
+      :diva => <celebrities.Diva/>
+      :taxman => <celebrities.Taxman/>
+      :you => <Crab outfit={Outfit {}}/>
+    }
+  </g>
+}
+
+pub view NeighborFigure(neighbor: Neighbor) {
+  <g class="inked">
+    match neighbor {
+      :polly => <neighbors.Polly/>
+      :otto => <neighbors.Otto/>
+      :maureen => <neighbors.Maureen/>
+      :pablo => <neighbors.Pablo/>
+      :shelley => <neighbors.Shelley/>
+      :finn => <neighbors.Finn/>
+    }
+  </g>
+}
+
+// A square around the face, as a viewBox.
+table identity_frame(identity: Identity) -> Str {
+  :admiral => "-66 -208 132 132"
+  :duchess => "-66 -156 132 132"
+  :bishop  => "-66 -214 132 132"
+  :diva    => "-84 -170 168 168"
+  :taxman  => "-70 -136 140 140"
+  :you     => "-86 -146 172 172"
+}
+
+table neighbor_frame(neighbor: Neighbor) -> Str {
+  :polly   => "-58 -186 152 152"
+  :otto    => "-68 -174 140 140"
+  :maureen => "-60 -194 128 128"
+  :pablo   => "-52 -182 128 128"
+  :shelley => "-76 -164 152 152"
+  :finn    => "-56 -194 136 136"
+}
+
+pub view IdentityPortrait(identity: Identity) {
+  <svg class="portrait tint-{identity.name}" viewBox={identity_frame(identity)} aria-hidden="true">
+    <IdentityFigure identity={identity}/>
+  </svg>
+}
+
+pub view NeighborPortrait(neighbor: Neighbor) {
+  <svg class="portrait" viewBox={neighbor_frame(neighbor)} aria-hidden="true">
+    <NeighborFigure neighbor={neighbor}/>
+  </svg>
+}
