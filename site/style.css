@@ -24,6 +24,8 @@ h1, h2, h3 { font-family: var(--font-heading); font-weight: 700; letter-spacing:
 .reef { max-width: 80rem; margin: 0 auto; padding: 0 1rem 1.5rem; background: none; color: var(--foam); }
 .paper { padding: 0.8rem 0.9rem; border-radius: 1rem; background: var(--paper); color: var(--ink); }
 .workbench { display: grid; grid-template-columns: minmax(0, 1fr) 23.5rem; gap: 0.75rem; align-items: start; }
+.sidebar { display: grid; gap: 0.75rem; }
+.charts { display: grid; grid-template-columns: 1fr 1fr; gap: 0.25rem; padding-inline: 0.4rem; }
 
 /* Drawings */
 
@@ -34,6 +36,10 @@ h1, h2, h3 { font-family: var(--font-heading); font-weight: 700; letter-spacing:
 
 .stage { display: block; width: 100%; border-radius: 1rem; background: #6cc5cf; }
 .stage text { text-anchor: middle; }
+.props { stroke: #4b6478; stroke-width: 2.5; opacity: 0.85; }
+.sunbeams { fill: #fff; opacity: 0.13; }
+.weed { fill: none; stroke-width: 14; stroke-linecap: round; }
+.fizz { fill: #ffffff33; stroke: #ffffffaa; stroke-width: 1.5; opacity: 0; }
 .shadow { fill: #22304a; opacity: 0.16; }
 .name-tag { font: 700 17px var(--font-sans); fill: var(--ink); }
 .bubble { fill: var(--tint, #fff); stroke: var(--ink); stroke-width: 3; }
@@ -57,6 +63,8 @@ h1, h2, h3 { font-family: var(--font-heading); font-weight: 700; letter-spacing:
   .arm { transform-origin: 54px -56px; animation: wave 2.6s ease-in-out infinite alternate; }
   .bobbing { animation: bob 2.2s ease-in-out infinite alternate; }
   .popping { animation: pop 0.35s ease-out; }
+  .weed { animation: wave 4s ease-in-out infinite alternate; }
+  .fizz { animation: rise 9s linear infinite; }
   .eye { animation: blink 5s infinite; }
 }
 
@@ -66,3 +74,4 @@ h1, h2, h3 { font-family: var(--font-heading); font-weight: 700; letter-spacing:
 @keyframes blink { 0%, 95%, 100% { scale: 1; } 97.5% { scale: 1 0.1; } }
 @keyframes bob { to { translate: 0 -6px; } }
 @keyframes pop { from { scale: 0.5; } 70% { scale: 1.1; } }
+@keyframes rise { from, to { opacity: 1; } to { translate: 18px -520px; } }

@@ -1,6 +1,7 @@
 import widgets/tabs
 import widgets/tooltips
 import ./game
+import ./parts/chart { Chart }
 import ./parts/place_tabs { PlaceTabs }
 import ./parts/stage { Room }
 import ./parts/wardrobe_panel { Wardrobe }
@@ -11,7 +12,14 @@ view Page() {
     <PlaceTabs/>
     <tabs.Panel id="places" class="workbench">
       <Room place={game.place} outfit={game.outfit}/>
-      <Wardrobe/>
+      <div class="sidebar">
+        <Wardrobe/>
+        <div class="paper charts">
+          for neighbor in game.place.witnesses() {
+            <Chart neighbor={neighbor} outfit={game.outfit}/>
+          }
+        </div>
+      </div>
     </tabs.Panel>
     <tooltips.Tooltips/>
   </main>

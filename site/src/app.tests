@@ -28,3 +28,19 @@ test "the two neighbors in a room can take one costume for two celebrities" {
   expect tab.texts(css(".name-tag")) == ["Otto · outline", "Maureen · smell"]
   expect tab.texts(css(".thought text")) == ["Diva", "Bishop"]
 }
+
+test "a chart shows where each piece moves the crab, and whose territory that is" {
+  tab = open_tab("/")
+  for piece in ["Fire sponge", "Violet frill", "Vent stones"] { tab.click(piece) }
+
+  // Polly's chart is of color. The crab goes two toward red, two toward blue and one more to red.
+  expect tab.attribute(css(".chart:first-child .trail"), "points") == "0,0 40,0 40,40 60,40"
+  expect tab.attribute(css(".chart:first-child .marker"), "cx") == "60"
+  expect tab.attribute(css(".chart:first-child .marker"), "cy") == "40"
+  expect tab.count(css(`.chart:first-child .tint-admiral[x="50"][y="30"]`)) == 1
+  expect tab.count(css(`.chart:first-child .tint-duchess[x="30"][y="30"]`)) == 1
+
+  // Otto's is of outline, and has the Diva where Polly's has the Admiral.
+  expect tab.attribute(css(".chart:last-child .trail"), "points") == "0,0 20,-40 40,0 40,0"
+  expect tab.count(css(`.chart:last-child .tint-diva[x="30"][y="-10"]`)) == 1
+}

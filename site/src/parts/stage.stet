@@ -1,6 +1,7 @@
 // The picture of a room, with the crab in the middle and a neighbor on each side.
 import ../art/cast { IdentityFigure, NeighborFigure }
 import ../art/crab { Crab }
+import ../art/scenery { Scenery }
 import ../rules/citizens { Identity, Neighbor }
 import ../rules/deeds { Place }
 import ../rules/wardrobe { Outfit }
@@ -8,6 +9,7 @@ import ../words/names { caption }
 
 pub view Room(place: Place, outfit: Outfit) {
   <svg class="stage" viewBox="0 0 900 400" role="img" aria-label="The {place.label}">
+    <Scenery place={place}/>
     <Standing neighbor={place.host} x={120} y={362}/>
     <Standing neighbor={place.onlooker} x={780} y={362}/>
     <g transform="translate(450 372) scale(1.1)"><Crab outfit={outfit}/></g>
