@@ -23,9 +23,19 @@ h1, h2, h3 { font-family: var(--font-heading); font-weight: 700; letter-spacing:
 
 .reef { max-width: 80rem; margin: 0 auto; padding: 0 1rem 1.5rem; background: none; color: var(--foam); }
 .paper { padding: 0.8rem 0.9rem; border-radius: 1rem; background: var(--paper); color: var(--ink); }
-.workbench { display: grid; grid-template-columns: minmax(0, 1fr) 23.5rem; gap: 0.75rem; align-items: start; }
-.sidebar { display: grid; gap: 0.75rem; }
+.workbench { display: grid; grid-template-columns: minmax(0, 1fr) 23.5rem; grid-template-areas: "scene sidebar" "below sidebar"; grid-template-rows: auto 1fr; gap: 0.75rem; align-items: start; margin: 0; padding: 0; }
+.scene { grid-area: scene; }
+.below { grid-area: below; }
+.sidebar { grid-area: sidebar; display: grid; gap: 0.75rem; }
 .charts { display: grid; grid-template-columns: 1fr 1fr; gap: 0.25rem; padding-inline: 0.4rem; }
+.outlook { margin: 0 0 0.6rem; font-size: 0.92rem; }
+.outlook strong { color: var(--gold); }
+.story { padding: 1.2rem; font-size: 1rem; }
+.story h2 { margin: -0.5rem 0 0; font-size: 1.6rem; line-height: 1.15; }
+.story p { margin: 0; }
+.eyebrow { margin: 0; font: var(--eyebrow); letter-spacing: 0.08em; text-transform: uppercase; color: var(--faded); }
+.buttons { display: flex; flex-wrap: wrap; justify-content: end; gap: 0.5rem; }
+[tabindex="-1"]:focus { outline: none; }
 
 /* Drawings */
 
@@ -43,6 +53,9 @@ h1, h2, h3 { font-family: var(--font-heading); font-weight: 700; letter-spacing:
 .shadow { fill: #22304a; opacity: 0.16; }
 .name-tag { font: 700 17px var(--font-sans); fill: var(--ink); }
 .bubble { fill: var(--tint, #fff); stroke: var(--ink); stroke-width: 3; }
+.stamp { rotate: -12deg; }
+.stamp rect { fill: #c8362b; stroke: #fff; stroke-width: 3; }
+.stamp text { font: 800 21px var(--font-sans); fill: #fff; }
 .ribbon { fill: var(--ink); }
 .ribbon-text { font: 700 18px var(--font-heading); fill: #fff; }
 
@@ -65,6 +78,8 @@ h1, h2, h3 { font-family: var(--font-heading); font-weight: 700; letter-spacing:
   .popping { animation: pop 0.35s ease-out; }
   .weed { animation: wave 4s ease-in-out infinite alternate; }
   .fizz { animation: rise 9s linear infinite; }
+  .entering { animation: enter 0.8s 0.2s ease-out backwards; }
+  .stamp { animation: stamp 0.25s 1s ease-in backwards; }
   .eye { animation: blink 5s infinite; }
 }
 
@@ -75,3 +90,5 @@ h1, h2, h3 { font-family: var(--font-heading); font-weight: 700; letter-spacing:
 @keyframes bob { to { translate: 0 -6px; } }
 @keyframes pop { from { scale: 0.5; } 70% { scale: 1.1; } }
 @keyframes rise { from, to { opacity: 1; } to { translate: 18px -520px; } }
+@keyframes enter { from { translate: 60px -420px; } }
+@keyframes stamp { from { scale: 3; opacity: 0; } }

@@ -1,26 +1,16 @@
-import widgets/tabs
 import widgets/tooltips
 import ./game
-import ./parts/chart { Chart }
-import ./parts/place_tabs { PlaceTabs }
-import ./parts/stage { Room }
-import ./parts/wardrobe_panel { Wardrobe }
+import ./screens/dressing { Dressing }
+import ./screens/outcome { Outcome }
 
 view Page() {
   <main class="light reef">
     <h1>"Mistaken for the Admiral"</h1>
-    <PlaceTabs/>
-    <tabs.Panel id="places" class="workbench">
-      <Room place={game.place} outfit={game.outfit}/>
-      <div class="sidebar">
-        <Wardrobe/>
-        <div class="paper charts">
-          for neighbor in game.place.witnesses() {
-            <Chart neighbor={neighbor} outfit={game.outfit}/>
-          }
-        </div>
-      </div>
-    </tabs.Panel>
+    if game.is_reading and game.season.visits.last() is some(visit) {
+      <Outcome visit={visit}/>
+    } else if game.season.tide() is some(tide) {
+      <Dressing tide={tide}/>
+    }
     <tooltips.Tooltips/>
   </main>
 }

@@ -4,24 +4,62 @@ import ../art/crab { Crab }
 import ../art/scenery { Scenery }
 import ../rules/citizens { Identity, Neighbor }
 import ../rules/deeds { Place }
+import ../rules/visits { Visit }
 import ../rules/wardrobe { Outfit }
 import ../words/names { caption }
 
+// The room as it will be if the crab goes in wearing this.
 pub view Room(place: Place, outfit: Outfit) {
-  <svg class="stage" viewBox="0 0 900 400" role="img" aria-label="The {place.label}">
+  <Setting place={place}>
+    <g transform="translate(450 372) scale(1.1)"><Crab outfit={outfit}/></g>
+    <Thoughts place={place} outfit={outfit} undeceived={[]}/>
+  </Setting>
+}
+
+// The room just after a deed.
+pub view Aftermath(visit: Visit) {
+  live place = visit.deed.place
+  live has_caller = visit.tide.calls_at == @place
+  live undeceived = @place.witnesses().filter(it => visit.evidence_for(it) is not none)
+
+  <Setting place={@place}>
+    if @has_caller {
+      <g transform="translate(580 366)">
+        <g class="entering caller"><IdentityFigure identity={visit.tide.caller}/></g>
+      </g>
+    }
+    <g transform={if @has_caller { "translate(360 372)" } else { "translate(450 372) scale(1.1)" }}>
+      <Crab outfit={visit.outfit} loose={visit.loose_slot()}/>
+    </g>
+    <Thoughts place={@place} outfit={visit.outfit} undeceived={@undeceived}/>
+  </Setting>
+}
+
+view Setting(place: Place, children: view()) {
+  <svg
+    class="stage"
+    viewBox="0 0 900 400"
+    role="img"
+    aria-label="{place.host.label} and {place.onlooker.label} at the {place.label}"
+  >
     <Scenery place={place}/>
     <Standing neighbor={place.host} x={120} y={362}/>
     <Standing neighbor={place.onlooker} x={780} y={362}/>
-    <g transform="translate(450 372) scale(1.1)"><Crab outfit={outfit}/></g>
-    <Thought thinker={place.host} of={place.host.recognize(outfit)} x={236} y={84} lean={-1}/>
-    <Thought
-      thinker={place.onlooker}
-      of={place.onlooker.recognize(outfit)}
-      x={664}
-      y={84}
-      lean={1}
-    />
+    children()
   </svg>
+}
+
+view Thoughts(place: Place, outfit: Outfit, undeceived: [Neighbor]) {
+  for neighbor in place.witnesses() {
+    side = if neighbor == place.host { -1 } else { 1 }
+    <g transform="translate({450 + 214 * side} 84)">
+      <Thought
+        of={neighbor.recognize(outfit)}
+        lean={side}
+        is_seen_through={undeceived.has(neighbor)}
+      />
+    </g>
+  }
 }
 
 // A neighbor, turned toward the middle of the stage, with a name tag.
@@ -36,26 +74,26 @@ pub view Standing(neighbor: Neighbor, x: Int, y: Int, scale: F64 = 1.0) {
 }
 
 // A bubble that shows who a neighbor takes the crab for. Its trail of small bubbles leans to the
-// left for -1 and to the right for 1.
-pub view Thought(thinker: Neighbor, of: Identity, x: Int, y: Int, lean: Int, scale: F64 = 1.0) {
-  <g class="thought" data-thinker={thinker.name} transform="translate({x} {y}) scale({scale})">
+// left for -1, hangs straight down for 0, and leans to the right for 1.
+pub view Thought(of: Identity, lean: Int, is_seen_through: Bool = false) {
+  live is_tall = of is :admiral | :bishop
+
+  <g class="thought">
     <circle class="bubble" cx={lean * 66} cy={86 - 30 * lean.abs()} r="10"/>
     <circle class="bubble" cx={lean * 82} cy={106 - 30 * lean.abs()} r="6"/>
     <g key={of.name} class="popping">
       <circle class="bubble tint-{of.name}" r="66"/>
-      <g
-        transform={
-          if of is :admiral | :bishop {
-            "translate(0 46) scale(0.5)"
-          } else {
-            "translate(0 34) scale(0.52)"
-          }
-        }
-      >
+      <g transform="translate(0 {if @is_tall { 46 } else { 34 }}) scale(0.5)">
         <IdentityFigure identity={of}/>
       </g>
       <rect class="ribbon" x="-54" y="42" width="108" height="28" rx="14"/>
       <text class="ribbon-text" y="62">{caption(of)}</text>
     </g>
+    if is_seen_through {
+      <g class="stamp">
+        <rect x="-80" y="-20" width="160" height="40" rx="7"/>
+        <text y="8">"IT’S A CRAB!"</text>
+      </g>
+    }
   </g>
 }

@@ -1,7 +1,7 @@
 // One visit: whether it's allowed, and who sees through the disguise.
 import ./citizens { Identity, Neighbor }
 import ./deeds { Deed, Place }
-import ./wardrobe { Outfit, Piece }
+import ./wardrobe { Outfit, Piece, Slot }
 
 // The crab makes one visit on each tide. So does one of the real celebrities, who walks in just
 // after whatever the crab has done there.
@@ -21,6 +21,12 @@ pub type Evidence = slip(tide: Tide, piece: Piece) | double(tide: Tide) | double
 pub fn Visit.is_allowed(self) -> Bool {
   needed = @deed.needs else return true
   @deed.place.host.recognize(@outfit) == needed
+}
+
+// The slot whose piece comes loose during the deed. A bare slot has nothing to lose.
+pub fn Visit.loose_slot(self) -> Slot? {
+  slot = try @deed.shakes
+  if @outfit.at(slot) is none { none } else { slot }
 }
 
 // The evidence, if the neighbor sees any on this visit, that whoever it took the crab for is a

@@ -13,4 +13,10 @@ pub fn seeming(identity: Identity) -> Str {
 // The name as it reads in a caption, with no article.
 pub fn caption(identity: Identity) -> Str { identity.label.strip_prefix("the ") else "Just you" }
 
+// A number with its sign, and a proper minus.
+pub fn signed(number: Int) -> Text {
+  if number > 0 { "+{number}" } else if number < 0 { "−{-number}" } else { "0" }
+}
+
+expect [signed(2), signed(0), signed(-3)] == ["+2", "0", "−3"]
 expect capitalized("the Diva") == "The Diva"

@@ -1,4 +1,5 @@
 import test_tabs { css, open_tab }
+import ../playing { admiral_and_diva, dress, go_to }
 
 with test_tabs
 
@@ -43,4 +44,29 @@ test "a chart shows where each piece moves the crab, and whose territory that is
   // Otto's is of outline, and has the Diva where Polly's has the Admiral.
   expect tab.attribute(css(".chart:last-child .trail"), "points") == "0,0 20,-40 40,0 40,0"
   expect tab.count(css(`.chart:last-child .tint-diva[x="30"][y="-10"]`)) == 1
+}
+
+test "a celebrity's deed opens only while the host takes the crab for them" {
+  tab = open_tab("/")
+  expect tab.is_disabled("Order the queue into line") and not tab.is_disabled("Sweep up the crumbs")
+  tab.click("Fire sponge")
+  expect not tab.is_disabled("Order the queue into line") and tab.is_disabled("Bless the sourdough")
+  expect tab.texts(css(".for"))
+    == ["As the Admiral", "Needs the Duchess", "Needs the Bishop", "As anyone", "As anyone"]
+}
+
+test "a card says who will get each neighbor's hearts, once any evidence is in" {
+  tab = open_tab("/")
+  dress(tab, admiral_and_diva)
+  expect tab.texts(css(".outlook")) == [
+    "Polly will take you for the Admiral, and Otto will take you for the Diva. Careful: the Admiral is about to walk in.",
+  ]
+  expect tab.texts(css("[data-deed=order_queue] .forecast"))
+    == ["Polly +2 to you", "Otto −2 to Diva"]
+  expect tab.texts(css("[data-deed=model_icing] .forecast")) == ["Polly +2", "Otto +2"]
+
+  go_to(tab, "Studio")
+  expect tab.texts(css("[data-deed=pose] .forecast"))
+    == ["Pablo +3 to Admiral", "Shelley −2 to Diva"]
+  expect not tab.has_text(css(".outlook"), "Careful")
 }

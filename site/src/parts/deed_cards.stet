@@ -1,0 +1,71 @@
+// The things to do in a place, each with what would come of it.
+import ../art/cast { IdentityPortrait }
+import ../game
+import ../rules/citizens { Neighbor }
+import ../rules/deeds { Deed, Place }
+import ../rules/visits { Tide, Visit }
+import ../words/names { caption }
+import ../words/script { script }
+import ./hearts { Hearts }
+
+pub view DeedCards(place: Place, tide: Tide) {
+  <div class="cards">
+    for deed in place.deeds() { <Card visit={Visit { tide, outfit: game.outfit, deed }}/> }
+  </div>
+}
+
+view Card(visit: Visit) {
+  live deed = visit.deed
+  live is_done = game.season.has_done(@deed)
+  live is_open = visit.is_allowed() and not @is_done
+
+  <button
+    class="plain deed"
+    data-deed={@deed.name}
+    aria-label={script(@deed).offer}
+    aria-describedby="terms-{@deed.name}"
+    disabled={not @is_open}
+    on.click={game.do_deed(@deed)}
+  >
+    <span class="for tint-{@deed.needs?.name else "you"}">
+      if @deed.needs is some(identity) { <IdentityPortrait identity={identity}/> }
+      {heading(@deed, @is_done, @is_open)}
+    </span>
+    <span class="offer">{script(@deed).offer}</span>
+    <span class="terms" id="terms-{@deed.name}">
+      for witness in @deed.place.witnesses() {
+        <Forecast visit={visit} witness={witness} is_open={@is_open}/>
+      }
+      if small_print(@deed) is some(words) { <span class="small-print">{words}</span> }
+    </span>
+  </button>
+}
+
+view Forecast(visit: Visit, witness: Neighbor, is_open: Bool) {
+  live taken_for = witness.recognize(visit.outfit)
+  live is_yours = @taken_for == :you or visit.evidence_for(witness) is not none
+
+  <span class="forecast">
+    "{witness.label} "
+    <Hearts count={visit.deed.hearts_from(witness)}/>
+    if is_open {
+      <span class="payee" class.yours={@is_yours}>
+        " to {if @is_yours { "you" } else { caption(@taken_for) }}"
+      </span>
+    }
+  </span>
+}
+
+fn heading(deed: Deed, is_done: Bool, is_open: Bool) -> Text {
+  if is_done { return "Already done" }
+  identity = deed.needs else return "As anyone"
+  if is_open { "As {identity.label}" } else { "Needs {identity.label}" }
+}
+
+fn small_print(deed: Deed) -> Text? {
+  match deed.kind {
+    :promise(owed) => "Promise: wear the {owed.label.lower_ascii()} at the ball"
+    :blunder(loot) => "Blunder: you keep the {loot.label.lower_ascii()}"
+    :favor => "Shakes loose what’s on your {(try deed.shakes).name}"
+  }
+}

@@ -1,0 +1,40 @@
+// Before a visit: the player picks a place, an outfit and a deed.
+import widgets/tabs
+import ../game
+import ../parts/chart { Chart }
+import ../parts/deed_cards { DeedCards }
+import ../parts/place_tabs { PlaceTabs }
+import ../parts/stage { Room }
+import ../parts/wardrobe_panel { Wardrobe }
+import ../rules/citizens { Neighbor }
+import ../rules/visits { Tide }
+import ../words/names { seeming }
+
+pub view Dressing(tide: Tide) {
+  live place = game.place
+
+  <h2 class="sr-only" tabindex="-1" autofocus>"{tide.label}: dress for a visit"</h2>
+  <PlaceTabs/>
+  <tabs.Panel id="places" class="workbench">
+    <div class="scene"><Room place={@place} outfit={game.outfit}/></div>
+    <div class="sidebar">
+      <Wardrobe/>
+      <div class="paper charts">
+        for neighbor in @place.witnesses() { <Chart neighbor={neighbor} outfit={game.outfit}/> }
+      </div>
+    </div>
+    <div class="below">
+      <p class="outlook" role="status">
+        "{outlook(@place.host)}, and {outlook(@place.onlooker)}."
+        if tide.calls_at == @place {
+          <strong>" Careful: {tide.caller.label} is about to walk in."</strong>
+        }
+      </p>
+      <DeedCards place={@place} tide={tide}/>
+    </div>
+  </tabs.Panel>
+}
+
+fn outlook(neighbor: Neighbor) -> Text {
+  "{neighbor.label} will take you for {seeming(neighbor.recognize(game.outfit))}"
+}

@@ -1,0 +1,40 @@
+import test_tabs { css, open_tab }
+import ../playing { admiral_and_diva, visit }
+
+with test_tabs
+
+test "the real Admiral undeceives Polly, while Otto goes on blaming the Diva" {
+  tab = open_tab("/")
+  visit(tab, "Bakery", admiral_and_diva, "Order the queue into line")
+  expect tab.has_text(css("blockquote"), "Admiral! I’d know that shade of red anywhere.")
+  expect tab.count(css(".caller")) == 1 and tab.count(css(".stamp")) == 1
+  expect tab.texts(css(".impression h3")) == [
+    "Polly saw two of the Admiral. One was you all along!",
+    "Otto is sure that it was the Diva.",
+  ]
+  expect tab.texts(css(".impression li"))
+    == ["You drilled the bakery queue. +2", "The Diva drilled the bakery queue. −2"]
+
+  tab.click("Next tide")
+  expect tab.is_disabled("Order the queue into line") and tab.is_visible("Already done")
+}
+
+test "a slipped hat brings home an earlier blunder in the same disguise" {
+  tab = open_tab("/")
+  visit(tab, "Bakery", ["Tube sponge"], "Climb the wedding cake")
+  expect tab.texts(css(".impression li"))
+    == ["The Bishop climbed the wedding cake. −3", "You climbed the wedding cake. +2"]
+  expect tab.texts(css(".keepsake")) == ["New in your wardrobe: Sugar kelp"]
+  tab.click("Next tide")
+  expect not tab.is_disabled("Sugar kelp")
+
+  tab.click("Bless the sourdough")
+  expect tab.count(css(".loose[data-piece=tube_sponge]")) == 1 and tab.count(css(".caller")) == 0
+  expect tab.texts(css(".impression h3"))
+    == ["Polly saw the Bishop come apart. It was you all along!", "Otto knew that it was you."]
+  expect tab.texts(css(".impression li")) == [
+    "You climbed the wedding cake. −3",
+    "You blessed the sourdough. +2",
+    "You blessed the sourdough. −1",
+  ]
+}
