@@ -30,6 +30,7 @@ h1, h2, h3 { font-family: var(--font-heading); font-weight: 700; letter-spacing:
 .charts { display: grid; grid-template-columns: 1fr 1fr; gap: 0.25rem; padding-inline: 0.4rem; }
 .outlook { margin: 0 0 0.6rem; font-size: 0.92rem; }
 .outlook strong { color: var(--gold); }
+.goal { margin: 0.8rem 0 0; font-size: 0.85rem; }
 .story { padding: 1.2rem; font-size: 1rem; }
 .story h2 { margin: -0.5rem 0 0; font-size: 1.6rem; line-height: 1.15; }
 .story p { margin: 0; }
@@ -48,6 +49,7 @@ h1, h2, h3 { font-family: var(--font-heading); font-weight: 700; letter-spacing:
 .stage text { text-anchor: middle; }
 .props { stroke: #4b6478; stroke-width: 2.5; opacity: 0.85; }
 .sunbeams { fill: #fff; opacity: 0.13; }
+.spotlight { fill: #fff3b8; opacity: 0.2; }
 .weed { fill: none; stroke-width: 14; stroke-linecap: round; }
 .fizz { fill: #ffffff33; stroke: #ffffffaa; stroke-width: 1.5; opacity: 0; }
 .shadow { fill: #22304a; opacity: 0.16; }

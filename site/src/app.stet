@@ -1,16 +1,22 @@
+import widgets/dialog
 import widgets/tooltips
 import ./game
+import ./parts/top_bar { TopBar }
+import ./screens/cloakroom { Cloakroom }
 import ./screens/dressing { Dressing }
 import ./screens/outcome { Outcome }
 
 view Page() {
   <main class="light reef">
-    <h1>"Mistaken for the Admiral"</h1>
+    <TopBar/>
     if game.is_reading and game.season.visits.last() is some(visit) {
       <Outcome visit={visit}/>
     } else if game.season.tide() is some(tide) {
       <Dressing tide={tide}/>
+    } else {
+      <Cloakroom/>
     }
+    <dialog.ConfirmDialog/>
     <tooltips.Tooltips/>
   </main>
 }

@@ -13,6 +13,9 @@ pub var is_reading = false
 // Turning back the tide can take away a piece that the player had chosen.
 pub live outfit = @season.wearable(@chosen)
 
+// The tide that's on the screen, or none at the ball.
+pub live current_tide = if @is_reading { @season.visits.last()?.tide } else { @season.tide() }
+
 pub fn put_on(piece: Piece) { @chosen = @outfit.wearing(piece) }
 
 pub fn take_off(slot: Slot) { @chosen = @outfit.without(slot) }
@@ -25,3 +28,18 @@ pub fn do_deed(deed: Deed) {
 }
 
 pub fn read_on() { @is_reading = false }
+
+pub fn enter_ball() {
+  @season.enter_ball(@outfit) catch _ { return }
+}
+
+// Goes back to just before the last visit, in the same place and outfit.
+pub fn turn_back() {
+  visit = copy @season.visits.last() else return
+  @season.turn_back()
+  (@place, @chosen, @is_reading) = (visit.deed.place, visit.outfit, false)
+}
+
+pub fn start_over() {
+  (@season, @place, @chosen, @is_reading) = (Season(), :bakery, Outfit {}, false)
+}

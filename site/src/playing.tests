@@ -16,3 +16,22 @@ pub fn visit(tab: BrowserTab, place: Str, pieces: [Text], deed: Str) {
   dress(tab, pieces)
   tab.click(deed)
 }
+
+// Plays up to the cloakroom. The outfit of the last visit then wins all six votes.
+pub fn play_five_visits(tab: BrowserTab) {
+  visit(tab, "Bakery", admiral_and_diva, "Order the queue into line")
+  tab.click("Next tide")
+  visit(tab, "Bandstand", ["Fire sponge", "Kelp cloak", "Sea mint"], "Lend her the cathedral bells")
+  tab.click("Next tide")
+  visit(tab, "Bandstand", ["Tube sponge", "Kelp cloak"], "Get stuck in the tuba")
+  tab.click("Next tide")
+  visit(tab, "Studio", ["Fire sponge", "Violet frill", "Pom-poms"], "Declare him a genius")
+  tab.click("Next tide")
+  visit(
+    tab,
+    "Post Office",
+    ["Fire sponge", "Staghorn", "Vent stones"],
+    "Promise to escort the mail",
+  )
+  tab.click("Dress for the ball")
+}

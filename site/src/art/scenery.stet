@@ -144,3 +144,27 @@ view Clinic() {
   <path fill="#6a63dc" transform="translate(660 266)" d={star(11, 14.0, 27.0)}/>
   <path fill="#fff" d="M570 306 V282 Q600 262 642 276 L686 284 V306Z"/>
 }
+
+pub view BallroomScenery() {
+  <Seabed water="#2b3577" far="#3d4794" sand="#e9d3e6"/>
+  <path class="spotlight" d="M420 0 H480 L590 384 Q450 410 310 384Z"/>
+  <path fill="none" stroke="#8d96dc" stroke-width="2" d="M0 8 Q225 70 450 8 Q675 70 900 8"/>
+  for i, x in [60, 170, 280, 380, 520, 620, 730, 840] key i {
+    <g transform="translate({x} {if i % 4 is 1 | 2 { 58 } else { 44 }})">
+      <Lantern color={if i % 2 == 0 { "#ffd45c" } else { "#ffa6d2" }}/>
+    </g>
+  }
+}
+
+// A jellyfish, hung up for its light.
+view Lantern(color: Literal) {
+  <circle fill={color} opacity="0.16" r="32"/>
+  <path fill={color} d="M-17 2 C-17 -24 17 -24 17 2Z"/>
+  <path
+    fill="none"
+    stroke={color}
+    stroke-width="2.5"
+    stroke-linecap="round"
+    d="M-10 4 q-4 8 0 16 M0 4 q4 10 0 22 M10 4 q-4 8 0 16"
+  />
+}

@@ -28,3 +28,4 @@
 .payee { color: var(--faded); }
 .yours { font-weight: 700; color: var(--ink); }
 .small-print { margin-top: 0.2rem; font-style: italic; color: var(--faded); }
+mark { display: table; padding: 0 0.3rem; border-radius: 0.3rem; background: var(--gold); color: var(--ink); font-size: 0.7rem; }

@@ -6,7 +6,7 @@ import ../rules/deeds { Deed, Place }
 import ../rules/visits { Tide, Visit }
 import ../words/names { caption }
 import ../words/script { script }
-import ./hearts { Hearts }
+import ./heart_count { Hearts }
 
 pub view DeedCards(place: Place, tide: Tide) {
   <div class="cards">
@@ -43,7 +43,8 @@ view Card(visit: Visit) {
 
 view Forecast(visit: Visit, witness: Neighbor, is_open: Bool) {
   live taken_for = witness.recognize(visit.outfit)
-  live is_yours = @taken_for == :you or visit.evidence_for(witness) is not none
+  live is_found_out = visit.evidence_for(witness) is not none
+  live is_yours = @taken_for == :you or @is_found_out
 
   <span class="forecast">
     "{witness.label} "
@@ -51,6 +52,7 @@ view Forecast(visit: Visit, witness: Neighbor, is_open: Bool) {
     if is_open {
       <span class="payee" class.yours={@is_yours}>
         " to {if @is_yours { "you" } else { caption(@taken_for) }}"
+        if @is_found_out { <mark>" Found out!"</mark> }
       </span>
     }
   </span>

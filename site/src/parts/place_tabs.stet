@@ -1,10 +1,15 @@
-// The six places, as tabs.
+// The six places, as tabs, each with what its host thinks of you.
+import icons { Icon }
 import widgets/tabs
-import ../art/cast { NeighborPortrait }
+import ../art/cast { IdentityPortrait, NeighborPortrait }
 import ../game
+import ../rules/ball { hearts, votes_for_you }
 import ../rules/deeds { Place }
+import ../rules/visits { Tide }
+import ../words/names { capitalized }
+import ./heart_count { Hearts }
 
-pub view PlaceTabs() {
+pub view PlaceTabs(tide: Tide) {
   <tabs.Tabs
     id="places"
     class="places"
@@ -15,7 +20,21 @@ pub view PlaceTabs() {
   >
     view label(place) {
       <NeighborPortrait neighbor={place.host}/>
-      <span class="place-name">{place.label}</span>
+      <span>
+        <span class="place-name">{place.label}</span>
+        <span class="standing">
+          <span class="host">"{place.host.label} "</span>
+          <Hearts count={hearts(game.season, :you, place.host)}/>
+        </span>
+      </span>
+      if votes_for_you(game.season, place.host) {
+        <Icon name={icons.check} class="vote" role="img" aria-label="would vote for you"/>
+      }
+      if place == tide.calls_at {
+        <span class="expected" data-tip="{capitalized(tide.caller.label)} calls here on this tide">
+          <IdentityPortrait identity={tide.caller}/>
+        </span>
+      }
     }
   </tabs.Tabs>
 }

@@ -7,6 +7,7 @@ legend { margin: 0 0 0.2rem; padding: 0; font: var(--eyebrow); letter-spacing: 0
   position: relative;
   display: grid;
   place-items: center;
+  align-content: center;
   aspect-ratio: 1;
   padding: 0.2rem;
   border: 2px solid transparent;

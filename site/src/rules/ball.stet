@@ -2,6 +2,7 @@
 import ./citizens { Identity, Neighbor }
 import ./memories { Memory, memories }
 import ./season { Season }
+import ./wardrobe { Outfit }
 
 pub const hearts_for_a_vote = 2
 pub const votes_for_an_invitation = 4
@@ -54,4 +55,11 @@ pub fn ending(season: Season) -> Ending {
   count = votes(season)
   if count == Neighbor.all.size { return :guest_of_honor }
   if count >= votes_for_an_invitation { :invited } else { :turned_away }
+}
+
+// The season as it would be if the crab went in to the ball in this outfit. It's unchanged if the
+// crab can't.
+pub fn rehearse(take season: Season, outfit: Outfit) -> Season {
+  season.enter_ball(outfit) catch _ {}
+  season
 }

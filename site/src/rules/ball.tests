@@ -1,22 +1,16 @@
 import ./deeds { Deed }
 import ./plays { bare, five_chores, perfect_ball_outfit, perfect_moves, play }
-import ./wardrobe { Outfit }
 
 fn your_hearts(season: Season) -> List<Int> { Neighbor.all.map(it => hearts(season, :you, it)) }
 
-fn at_ball(take season: Season, outfit: Outfit) -> Season {
-  season.enter_ball(outfit)
-  season
-}
-
 test "one heart isn't enough for a vote" {
-  season = at_ball(five_chores(), bare)
+  season = rehearse(five_chores(), bare)
   expect your_hearts(season) == [1, 1, 1, 1, 1, 0]
   expect votes(season) == 0 and ending(season) == :turned_away
 }
 
 test "all six votes can be won" {
-  season = at_ball(play(perfect_moves), perfect_ball_outfit)
+  season = rehearse(play(perfect_moves), perfect_ball_outfit)
   expect your_hearts(season) == [2, 2, 2, 2, 2, 2]
   expect ending(season) == :guest_of_honor
 
@@ -25,18 +19,18 @@ test "all six votes can be won" {
 }
 
 test "four votes get an invitation, and three don't" {
-  undisguised = at_ball(play(perfect_moves), bare)
+  undisguised = rehearse(play(perfect_moves), bare)
   expect your_hearts(undisguised) == [2, 0, 0, 2, 3, 2]
   expect ending(undisguised) == :invited
 
   // Shelley sees two Bishops, and realizes who was in the tuba.
-  found_out = at_ball(play(perfect_moves), Outfit { head: :tube_sponge })
+  found_out = rehearse(play(perfect_moves), Outfit { head: :tube_sponge })
   expect your_hearts(found_out) == [2, 0, 0, 2, 0, 2]
   expect ending(found_out) == :turned_away
 }
 
 test "a promise counts against the crab who owns up to it without the piece" {
-  season = at_ball(play(perfect_moves), Outfit { head: :fire_sponge })
+  season = rehearse(play(perfect_moves), Outfit { head: :fire_sponge })
   expect hearts(season, :you, :otto) == -2
 
   // Maureen isn't fooled by the hat alone, so she still holds the Admiral to it.
@@ -46,7 +40,7 @@ test "a promise counts against the crab who owns up to it without the piece" {
 
 // Tries every set of deeds from here on. Their order makes no difference to a bare crab.
 fn most_honest_votes(season: Season, deeds: [Deed]) -> Int {
-  if season.tide() is none { return votes(at_ball(season, bare)) }
+  if season.tide() is none { return votes(rehearse(season, bare)) }
   var most = 0
   for i, deed in deeds {
     var next = copy season

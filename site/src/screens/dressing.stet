@@ -3,9 +3,11 @@ import widgets/tabs
 import ../game
 import ../parts/chart { Chart }
 import ../parts/deed_cards { DeedCards }
+import ../parts/opinions { Opinions }
 import ../parts/place_tabs { PlaceTabs }
 import ../parts/stage { Room }
 import ../parts/wardrobe_panel { Wardrobe }
+import ../rules/ball { hearts_for_a_vote, votes, votes_for_an_invitation }
 import ../rules/citizens { Neighbor }
 import ../rules/visits { Tide }
 import ../words/names { seeming }
@@ -14,13 +16,22 @@ pub view Dressing(tide: Tide) {
   live place = game.place
 
   <h2 class="sr-only" tabindex="-1" autofocus>"{tide.label}: dress for a visit"</h2>
-  <PlaceTabs/>
+  <PlaceTabs tide={tide}/>
   <tabs.Panel id="places" class="workbench">
     <div class="scene"><Room place={@place} outfit={game.outfit}/></div>
     <div class="sidebar">
       <Wardrobe/>
       <div class="paper charts">
-        for neighbor in @place.witnesses() { <Chart neighbor={neighbor} outfit={game.outfit}/> }
+        for neighbor in @place.witnesses() {
+          <div>
+            <Chart neighbor={neighbor} outfit={game.outfit}/>
+            <Opinions
+              season={game.season}
+              neighbor={neighbor}
+              taken_for={neighbor.recognize(game.outfit)}
+            />
+          </div>
+        }
       </div>
     </div>
     <div class="below">
@@ -31,6 +42,11 @@ pub view Dressing(tide: Tide) {
         }
       </p>
       <DeedCards place={@place} tide={tide}/>
+      <p class="goal">
+        <b>"Votes so far: {votes(game.season)}. An invitation takes {votes_for_an_invitation}."</b>
+        " A vote takes {hearts_for_a_vote} hearts of your own. A celebrity’s hearts become yours"
+        " when the neighbor finds you out, now or at the ball."
+      </p>
     </div>
   </tabs.Panel>
 }

@@ -1,5 +1,5 @@
 import test_tabs { css, open_tab }
-import ../playing { admiral_and_diva, dress, go_to }
+import ../playing { admiral_and_diva, dress, go_to, visit }
 
 with test_tabs
 
@@ -25,7 +25,7 @@ test "the two neighbors in a room can take one costume for two celebrities" {
   for piece in ["Fire sponge", "Violet frill", "Vent stones"] { tab.click(piece) }
   expect tab.texts(css(".thought text")) == ["Admiral", "Diva"]
 
-  tab.click(css("[role=tab]", text: "Post Office"))
+  go_to(tab, "Post Office")
   expect tab.texts(css(".name-tag")) == ["Otto · outline", "Maureen · smell"]
   expect tab.texts(css(".thought text")) == ["Diva", "Bishop"]
 }
@@ -35,15 +35,15 @@ test "a chart shows where each piece moves the crab, and whose territory that is
   for piece in ["Fire sponge", "Violet frill", "Vent stones"] { tab.click(piece) }
 
   // Polly's chart is of color. The crab goes two toward red, two toward blue and one more to red.
-  expect tab.attribute(css(".chart:first-child .trail"), "points") == "0,0 40,0 40,40 60,40"
-  expect tab.attribute(css(".chart:first-child .marker"), "cx") == "60"
-  expect tab.attribute(css(".chart:first-child .marker"), "cy") == "40"
-  expect tab.count(css(`.chart:first-child .tint-admiral[x="50"][y="30"]`)) == 1
-  expect tab.count(css(`.chart:first-child .tint-duchess[x="30"][y="30"]`)) == 1
+  expect tab.attribute(css(".charts > :first-child .trail"), "points") == "0,0 40,0 40,40 60,40"
+  expect tab.attribute(css(".charts > :first-child .marker"), "cx") == "60"
+  expect tab.attribute(css(".charts > :first-child .marker"), "cy") == "40"
+  expect tab.count(css(`.charts > :first-child .tint-admiral[x="50"][y="30"]`)) == 1
+  expect tab.count(css(`.charts > :first-child .tint-duchess[x="30"][y="30"]`)) == 1
 
   // Otto's is of outline, and has the Diva where Polly's has the Admiral.
-  expect tab.attribute(css(".chart:last-child .trail"), "points") == "0,0 20,-40 40,0 40,0"
-  expect tab.count(css(`.chart:last-child .tint-diva[x="30"][y="-10"]`)) == 1
+  expect tab.attribute(css(".charts > :last-child .trail"), "points") == "0,0 20,-40 40,0 40,0"
+  expect tab.count(css(`.charts > :last-child .tint-diva[x="30"][y="-10"]`)) == 1
 }
 
 test "a celebrity's deed opens only while the host takes the crab for them" {
@@ -62,11 +62,24 @@ test "a card says who will get each neighbor's hearts, once any evidence is in" 
     "Polly will take you for the Admiral, and Otto will take you for the Diva. Careful: the Admiral is about to walk in.",
   ]
   expect tab.texts(css("[data-deed=order_queue] .forecast"))
-    == ["Polly +2 to you", "Otto −2 to Diva"]
+    == ["Polly +2 to you Found out!", "Otto −2 to Diva"]
   expect tab.texts(css("[data-deed=model_icing] .forecast")) == ["Polly +2", "Otto +2"]
 
   go_to(tab, "Studio")
   expect tab.texts(css("[data-deed=pose] .forecast"))
     == ["Pablo +3 to Admiral", "Shelley −2 to Diva"]
   expect not tab.has_text(css(".outlook"), "Careful")
+}
+
+test "the tabs and the charts show whose hearts are whose" {
+  tab = open_tab("/")
+  visit(tab, "Bakery", admiral_and_diva, "Order the queue into line")
+  tab.click("Next tide")
+  expect tab.texts(css(".standing"))
+    == ["Polly +2", "Otto 0", "Maureen 0", "Pablo 0", "Shelley 0", "Finn 0"]
+  expect tab.count(css(".vote")) == 1 and tab.has_text(css(".goal"), "Votes so far: 1.")
+  expect tab.texts(css("[data-of=otto] li"))
+    == ["The Admiral 0", "The Diva −2", "The Taxman 0", "You 0"]
+  expect tab.texts(css(".opinions .current")) == ["The Admiral 0", "The Diva −2"]
+  expect tab.texts(css("[role=tab]:has(.expected) .place-name")) == ["Bandstand"]
 }

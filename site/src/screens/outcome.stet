@@ -3,7 +3,7 @@ import icons { Icon }
 import ../art/cast { NeighborPortrait }
 import ../art/pieces { Swatch }
 import ../game
-import ../parts/hearts { Hearts }
+import ../parts/heart_count { Hearts }
 import ../parts/stage { Aftermath }
 import ../rules/citizens { Identity, Neighbor }
 import ../rules/memories { memories }

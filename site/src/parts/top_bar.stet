@@ -1,0 +1,51 @@
+// The bar above every screen: how far the season has got, and the buttons that are always there.
+import icons { Icon }
+import widgets/dialog
+import ../art/cast { IdentityPortrait }
+import ../game
+import ../rules/visits { Tide }
+
+pub view TopBar() {
+  live is_new = game.season.visits.is_empty()
+
+  <header class="top-bar">
+    <h1>"Mistaken for the Admiral"</h1>
+    <Tides/>
+    <div class="tools">
+      <button class="ghost" disabled={@is_new} on.click={game.turn_back()}>
+        <Icon name={icons.undo_2}/>
+        <span>"Turn back"</span>
+      </button>
+      <button class="ghost" disabled={@is_new} on.click={await ask_to_start_over()}>
+        <Icon name={icons.rotate_ccw}/>
+        <span>"Start over"</span>
+      </button>
+    </div>
+  </header>
+}
+
+view Tides() {
+  <ol class="tides" aria-label="Tides until the ball">
+    for tide in Tide.all {
+      <li
+        aria-current={if game.current_tide == tide { "step" } else { "false" }}
+        data-tip={timetable_entry(tide)}
+      >
+        <IdentityPortrait identity={tide.caller}/>
+        <span class="sr-only">{timetable_entry(tide)}</span>
+      </li>
+    }
+    <li class="ball" aria-current={if game.current_tide is none { "step" } else { "false" }}>
+      "Ball"
+    </li>
+  </ol>
+}
+
+pub fn timetable_entry(tide: Tide) -> Text {
+  "{tide.label}: {tide.caller.label} calls at the {tide.calls_at.label}"
+}
+
+fn ask_to_start_over() {
+  detail = "The reef will forget everything that you did."
+  if await dialog.confirm("Start a new season?", detail, accept: "New season") { game.start_over() }
+}

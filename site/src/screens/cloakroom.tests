@@ -1,0 +1,39 @@
+import test_tabs { css, open_tab }
+import ../playing { dress, play_five_visits }
+
+with test_tabs
+
+test "the cloakroom says how each neighbor would vote on the outfit that's being tried" {
+  tab = open_tab("/")
+  play_five_visits(tab)
+  dress(tab, [])
+  expect tab.texts(css(".tally"))
+    == ["Polly +2", "Otto 0", "Maureen 0", "Pablo +2", "Shelley +3", "Finn +2"]
+  expect tab.texts(css(".won .tally")) == ["Polly +2", "Pablo +2", "Shelley +3", "Finn +2"]
+  expect tab.has_text(css(".entrance"), "4 votes in this outfit.")
+
+  dress(tab, ["Fire sponge", "Staghorn", "Vent stones"])
+  expect tab.texts(css(".thought text"))
+    == ["Admiral", "Admiral", "Admiral", "Admiral", "Diva", "Just you"]
+  expect tab.has_text(css(".entrance"), "6 votes in this outfit.")
+
+  // Trying an outfit on doesn't change what anyone believes.
+  expect tab.texts(css("[data-of=shelley] li"))
+    == ["The Duchess 0", "The Bishop −3", "The Diva −1", "You +3"]
+}
+
+test "it warns of a promise that the outfit would claim and break" {
+  tab = open_tab("/")
+  play_five_visits(tab)
+  expect tab.count(css(".broken")) == 0
+  tab.click("Bare back")
+  expect tab.texts(css("[aria-label=Otto] .broken")) == ["Broken promise: no staghorn"]
+  expect tab.texts(css("[aria-label=Otto] .tally")) == ["Otto −2"]
+}
+
+test "the charts are shown a sense at a time" {
+  tab = open_tab("/")
+  play_five_visits(tab)
+  tab.click("Smell")
+  expect tab.texts(css("figcaption")) == ["Maureen goes by smell", "Finn goes by smell"]
+}
