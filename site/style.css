@@ -31,6 +31,9 @@ h1, h2, h3 { font-family: var(--font-heading); font-weight: 700; letter-spacing:
 .outlook { margin: 0 0 0.6rem; font-size: 0.92rem; }
 .outlook strong { color: var(--gold); }
 .goal { margin: 0.8rem 0 0; font-size: 0.85rem; }
+.subhead { margin: 0.2rem 0 0.6rem; font-size: 1.15rem; color: #fff; }
+.remarks { display: grid; grid-template-columns: repeat(auto-fill, minmax(18rem, 1fr)); gap: 0.6rem; margin: 0; padding: 0; list-style: none; }
+.broken { margin: 0.3rem 0 0; font-size: 0.8rem; font-weight: 700; color: #b3261e; }
 .story { padding: 1.2rem; font-size: 1rem; }
 .story h2 { margin: -0.5rem 0 0; font-size: 1.6rem; line-height: 1.15; }
 .story p { margin: 0; }

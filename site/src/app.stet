@@ -5,6 +5,7 @@ import ./parts/top_bar { TopBar }
 import ./screens/cloakroom { Cloakroom }
 import ./screens/dressing { Dressing }
 import ./screens/outcome { Outcome }
+import ./screens/verdict { Verdict }
 
 view Page() {
   <main class="light reef">
@@ -13,6 +14,8 @@ view Page() {
       <Outcome visit={visit}/>
     } else if game.season.tide() is some(tide) {
       <Dressing tide={tide}/>
+    } else if game.season.ball_outfit is some(outfit) {
+      <Verdict outfit={outfit}/>
     } else {
       <Cloakroom/>
     }

@@ -33,8 +33,9 @@ pub fn enter_ball() {
   @season.enter_ball(@outfit) catch _ { return }
 }
 
-// Goes back to just before the last visit, in the same place and outfit.
+// Goes back to just before the last choice, in the same place and outfit.
 pub fn turn_back() {
+  if @season.ball_outfit is not none { return @season.turn_back() }
   visit = copy @season.visits.last() else return
   @season.turn_back()
   (@place, @chosen, @is_reading) = (visit.deed.place, visit.outfit, false)

@@ -35,3 +35,5 @@ pub fn play_five_visits(tab: BrowserTab) {
   )
   tab.click("Dress for the ball")
 }
+
+pub fn go_to_the_vote(tab: BrowserTab) { tab.click("Make your entrance") }

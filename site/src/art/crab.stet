@@ -4,7 +4,7 @@ import ../rules/wardrobe { Outfit, Slot }
 import ./pieces { Drawing }
 import ./shapes { Eye, Limb }
 
-pub view Crab(outfit: Outfit, loose: Slot? = none) {
+pub view Crab(outfit: Outfit, loose: Slot? = none, is_dismayed: Bool = false) {
   <g class="inked crab">
     <Worn outfit={outfit} slot={:back} loose={loose}/>
     for side in [-1, 1] {
@@ -30,7 +30,9 @@ pub view Crab(outfit: Outfit, loose: Slot? = none) {
       d="M-50 -42 a9 6 0 1 0 .1 0Z M50 -42 a9 6 0 1 0 .1 0Z"
       transform="translate(0 -6)"
     />
-    if loose is none {
+    if is_dismayed {
+      <path fill="none" d="M-11 -33 Q0 -43 11 -33"/>
+    } else if loose is none {
       <path fill="none" d="M-11 -40 Q0 -30 11 -40"/>
     } else {
       <ellipse fill="#7a3b45" cy="-35" rx="7" ry="8"/>

@@ -1,0 +1,81 @@
+// The end of the ball: the neighbors vote on the crab.
+import ../art/crab { Crab }
+import ../art/shapes { star }
+import ../game
+import ../parts/ballroom { Ballroom }
+import ../parts/remark { Remark }
+import ../rules/ball { ending, hearts, votes, votes_for_an_invitation, votes_for_you }
+import ../rules/citizens { Neighbor }
+import ../rules/memories { memories }
+import ../rules/wardrobe { Outfit }
+import ../words/endings { headline, last_word }
+import ../words/names { signed }
+
+pub view Verdict(outfit: Outfit) {
+  live result = ending(game.season)
+  live is_in = @result != :turned_away
+  live yours = memories(game.season).filter(it => it.credited_to() == :you)
+
+  <div class="workbench">
+    <div class="scene">
+      <Ballroom label="The neighbors hold up their votes">
+        view overhead(neighbor) { <Ballot neighbor={neighbor}/> }
+        <g transform="translate(450 372) scale(0.95)">
+          <g class.dancing={@is_in}><Crab outfit={outfit} is_dismayed={not @is_in}/></g>
+        </g>
+        if @is_in { <Confetti/> }
+      </Ballroom>
+    </div>
+    <div class="sidebar">
+      <article class="paper story invitation" class.granted={@is_in}>
+        <p class="eyebrow">"The Reef Ball"</p>
+        <h2 tabindex="-1" autofocus>{headline(@result)}</h2>
+        <p class="count">
+          "{votes(game.season)} of {Neighbor.all.size} voted for you, and you needed {votes_for_an_invitation}."
+        </p>
+        <p>{last_word(@result)}</p>
+        <div class="buttons">
+          <button on.click={game.turn_back()}>"Try another outfit"</button>
+          <button class="primary" on.click={game.start_over()}>"Play again"</button>
+        </div>
+      </article>
+    </div>
+    <section class="below">
+      <h3 class="subhead">"What they have to say to you"</h3>
+      if @yours.is_empty() {
+        <p class="outlook">"Nothing. As far as anyone knows, you have never done a thing."</p>
+      }
+      <ul class="remarks">
+        for memory in @yours key (memory.deed, memory.witness) {
+          <Remark season={game.season} memory={memory}/>
+        }
+      </ul>
+    </section>
+  </div>
+}
+
+view Ballot(neighbor: Neighbor) {
+  live is_aye = votes_for_you(game.season, neighbor)
+
+  <g class="ballot" class.aye={@is_aye} style.animation-delay="{200 * Int(neighbor)}ms">
+    <path d="M0 60 V112"/>
+    <rect x="-58" y="-6" width="116" height="88" rx="12"/>
+    <text class="word" y="38">
+      if @is_aye { "Aye" } else { "Nay" }
+    </text>
+    <text class="score" y="68">"{signed(hearts(game.season, :you, neighbor))} ♥"</text>
+  </g>
+}
+
+view Confetti() {
+  for i in 0..28 {
+    <g transform="translate({20 + i * 353 % 860} {20 + i * 97 % 240})">
+      <path
+        class="confetti"
+        style.animation-delay="{-430 * i}ms"
+        fill="hsl({i * 47} 90% 76%)"
+        d={star(5, 3.5, 8.0)}
+      />
+    </g>
+  }
+}

@@ -1,0 +1,36 @@
+import test_tabs { css, open_tab }
+import ../playing { dress, go_to_the_vote, play_five_visits }
+
+with test_tabs
+
+test "six votes make the crab the guest of honor, and then it can play again" {
+  tab = open_tab("/")
+  play_five_visits(tab)
+  go_to_the_vote(tab)
+  expect tab.texts(css("h2")) == ["Guest of honor"]
+  expect tab.texts(css(".count")) == ["6 of 6 voted for you, and you needed 4."]
+
+  tab.click("Play again")
+  expect tab.is_checked("Bare head") and not tab.is_disabled("Sweep up the crumbs")
+}
+
+test "a broken promise costs the crab, who can then try another outfit" {
+  tab = open_tab("/")
+  play_five_visits(tab)
+  dress(tab, ["Tube sponge", "Sea mint"])
+  go_to_the_vote(tab)
+
+  // Otto sees two Admirals, Shelley two Bishops and Finn two Divas, of whom he knows nothing.
+  expect tab.texts(css("h2")) == ["Not on the list"]
+  expect tab.texts(css(".word")) == ["Aye", "Nay", "Nay", "Aye", "Nay", "Aye"]
+  expect tab.texts(css(".score")) == ["+2 ♥", "−2 ♥", "0 ♥", "+2 ♥", "0 ♥", "+2 ♥"]
+  expect tab.texts(css(".remark:has(.broken) .about"))
+    == ["Otto, to the one who promised to escort the mail −2"]
+
+  tab.click("Try another outfit")
+  expect tab.is_checked("Tube sponge")
+  dress(tab, [])
+  go_to_the_vote(tab)
+  expect tab.texts(css("h2")) == ["You are invited"]
+  expect tab.count(css(".remark")) == 4 and tab.count(css(".broken")) == 0
+}
