@@ -33,6 +33,9 @@ h1, h2, h3 { font-family: var(--font-heading); font-weight: 700; letter-spacing:
 .goal { margin: 0.8rem 0 0; font-size: 0.85rem; }
 .subhead { margin: 0.2rem 0 0.6rem; font-size: 1.15rem; color: #fff; }
 .remarks { display: grid; grid-template-columns: repeat(auto-fill, minmax(18rem, 1fr)); gap: 0.6rem; margin: 0; padding: 0; list-style: none; }
+.remark { --portrait: 2.75rem; display: flex; gap: 0.7rem; margin: 0; }
+.said { margin: 0; font: italic 1.05rem/1.3 var(--font-heading); }
+.about { margin: 0.25rem 0 0; font-size: 0.8rem; color: var(--faded); }
 .broken { margin: 0.3rem 0 0; font-size: 0.8rem; font-weight: 700; color: #b3261e; }
 .story { padding: 1.2rem; font-size: 1rem; }
 .story h2 { margin: -0.5rem 0 0; font-size: 1.6rem; line-height: 1.15; }
@@ -48,7 +51,7 @@ h1, h2, h3 { font-family: var(--font-heading); font-weight: 700; letter-spacing:
 .inked .smoke { fill: none; stroke: #aab4c2; stroke-width: 5; opacity: 0.85; }
 .swatch { display: block; width: 100%; height: auto; aspect-ratio: 1; }
 
-.stage { display: block; width: 100%; border-radius: 1rem; background: #6cc5cf; }
+.stage { display: block; width: 100%; border-radius: 1rem; }
 .stage text { text-anchor: middle; }
 .props { stroke: #4b6478; stroke-width: 2.5; opacity: 0.85; }
 .sunbeams { fill: #fff; opacity: 0.13; }

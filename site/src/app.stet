@@ -2,6 +2,7 @@ import widgets/dialog
 import widgets/tooltips
 import ./game
 import ./parts/top_bar { TopBar }
+import ./screens/arrival { Arrival }
 import ./screens/cloakroom { Cloakroom }
 import ./screens/dressing { Dressing }
 import ./screens/outcome { Outcome }
@@ -15,7 +16,11 @@ view Page() {
     } else if game.season.tide() is some(tide) {
       <Dressing tide={tide}/>
     } else if game.season.ball_outfit is some(outfit) {
-      <Verdict outfit={outfit}/>
+      if game.arriving is some(celebrity) {
+        <Arrival key={celebrity.name} celebrity={celebrity} outfit={outfit}/>
+      } else {
+        <Verdict outfit={outfit}/>
+      }
     } else {
       <Cloakroom/>
     }

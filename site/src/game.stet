@@ -1,4 +1,5 @@
 // The game in progress. The views read it here, and change it only through these functions.
+import ./rules/citizens { celebrities }
 import ./rules/deeds { Deed, Place }
 import ./rules/season { Season }
 import ./rules/wardrobe { Outfit, Piece, Slot }
@@ -9,6 +10,11 @@ var chosen = Outfit {}
 
 // Whether the story of the latest visit is still on the screen.
 pub var is_reading = false
+
+var arrivals_seen = 0
+
+// The original who is making an entrance, until they've all been seen.
+pub live arriving = celebrities.get(@arrivals_seen)
 
 // Turning back the tide can take away a piece that the player had chosen.
 pub live outfit = @season.wearable(@chosen)
@@ -31,7 +37,10 @@ pub fn read_on() { @is_reading = false }
 
 pub fn enter_ball() {
   @season.enter_ball(@outfit) catch _ { return }
+  @arrivals_seen = 0
 }
+
+pub fn next_arrival() { @arrivals_seen += 1 }
 
 // Goes back to just before the last choice, in the same place and outfit.
 pub fn turn_back() {

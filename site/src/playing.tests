@@ -36,4 +36,8 @@ pub fn play_five_visits(tab: BrowserTab) {
   tab.click("Dress for the ball")
 }
 
-pub fn go_to_the_vote(tab: BrowserTab) { tab.click("Make your entrance") }
+pub fn go_to_the_vote(tab: BrowserTab) {
+  tab.click("Make your entrance")
+  for _ in 0..4 { tab.click("Next arrival") }
+  tab.click("On to the vote")
+}

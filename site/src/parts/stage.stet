@@ -56,7 +56,7 @@ view Thoughts(place: Place, outfit: Outfit, undeceived: [Neighbor]) {
       <Thought
         of={neighbor.recognize(outfit)}
         lean={side}
-        is_seen_through={undeceived.has(neighbor)}
+        stamp={if undeceived.has(neighbor) { "IT’S A CRAB!" } else { "" }}
       />
     </g>
   }
@@ -75,7 +75,7 @@ pub view Standing(neighbor: Neighbor, x: Int, y: Int, scale: F64 = 1.0) {
 
 // A bubble that shows who a neighbor takes the crab for. Its trail of small bubbles leans to the
 // left for -1, hangs straight down for 0, and leans to the right for 1.
-pub view Thought(of: Identity, lean: Int, is_seen_through: Bool = false) {
+pub view Thought(of: Identity, lean: Int, stamp: Str = "") {
   live is_tall = of is :admiral | :bishop
 
   <g class="thought">
@@ -89,10 +89,11 @@ pub view Thought(of: Identity, lean: Int, is_seen_through: Bool = false) {
       <rect class="ribbon" x="-54" y="42" width="108" height="28" rx="14"/>
       <text class="ribbon-text" y="62">{caption(of)}</text>
     </g>
-    if is_seen_through {
+    if not stamp.is_empty() {
+      half_width = 20 + 5 * stamp.char_count()
       <g class="stamp">
-        <rect x="-80" y="-20" width="160" height="40" rx="7"/>
-        <text y="8">"IT’S A CRAB!"</text>
+        <rect x={-half_width} y="-20" width={2 * half_width} height="40" rx="7"/>
+        <text y="8">{stamp}</text>
       </g>
     }
   </g>

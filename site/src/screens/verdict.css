@@ -8,8 +8,10 @@
 .invitation { display: grid; gap: 0.75rem; padding: 1.6rem 1.4rem; outline: 3px double #b9b3a4; outline-offset: -0.6rem; text-align: center; }
 .granted { outline-color: #c9921a; background: #fff4d0; }
 .invitation h2 { font-size: 2.1rem; font-style: italic; }
-.invitation .buttons { justify-content: center; }
+.buttons > * { flex: 1; }
+.buttons > :not(.primary) { background: var(--paper); }
 .count { font-size: 0.9rem; font-weight: 700; }
+.epilogue p { display: grid; grid-template-columns: auto 1fr auto; align-items: center; gap: 0.6rem; margin: 0.55rem 0 0; font-size: 0.85rem; line-height: 1.3; }
 
 @media (prefers-reduced-motion: no-preference) {
   .ballot { animation: raise 0.4s ease-out backwards; }

@@ -1,20 +1,22 @@
 // The end of the ball: the neighbors vote on the crab.
+import ../art/cast { IdentityPortrait }
 import ../art/crab { Crab }
 import ../art/shapes { star }
 import ../game
 import ../parts/ballroom { Ballroom }
+import ../parts/heart_count { Hearts }
 import ../parts/remark { Remark }
-import ../rules/ball { ending, hearts, votes, votes_for_an_invitation, votes_for_you }
-import ../rules/citizens { Neighbor }
-import ../rules/memories { memories }
+import ../rules/ball { ending, hearts, reputation, votes, votes_for_an_invitation, votes_for_you }
+import ../rules/citizens { Neighbor, celebrities }
+import ../rules/originals { fate, left_with }
 import ../rules/wardrobe { Outfit }
-import ../words/endings { headline, last_word }
+import ../words/endings { afterlife, headline, last_word }
 import ../words/names { signed }
 
 pub view Verdict(outfit: Outfit) {
   live result = ending(game.season)
   live is_in = @result != :turned_away
-  live yours = memories(game.season).filter(it => it.credited_to() == :you)
+  live yours = left_with(game.season, :you)
 
   <div class="workbench">
     <div class="scene">
@@ -34,11 +36,14 @@ pub view Verdict(outfit: Outfit) {
           "{votes(game.season)} of {Neighbor.all.size} voted for you, and you needed {votes_for_an_invitation}."
         </p>
         <p>{last_word(@result)}</p>
-        <div class="buttons">
-          <button on.click={game.turn_back()}>"Try another outfit"</button>
-          <button class="primary" on.click={game.start_over()}>"Play again"</button>
-        </div>
       </article>
+      <Epilogue/>
+      // These are well away from the last arrival's button, so that a double click can't end the
+      // game.
+      <div class="buttons">
+        <button on.click={game.turn_back()}>"Try another outfit"</button>
+        <button class="primary" on.click={game.start_over()}>"Play again"</button>
+      </div>
     </div>
     <section class="below">
       <h3 class="subhead">"What they have to say to you"</h3>
@@ -52,6 +57,19 @@ pub view Verdict(outfit: Outfit) {
       </ul>
     </section>
   </div>
+}
+
+view Epilogue() {
+  <section class="paper epilogue">
+    <h3 class="eyebrow">"What you left them with"</h3>
+    for celebrity in celebrities {
+      <p>
+        <IdentityPortrait identity={celebrity}/>
+        <span>{afterlife(celebrity, fate(game.season, celebrity))}</span>
+        <Hearts count={reputation(game.season, celebrity)}/>
+      </p>
+    }
+  </section>
 }
 
 view Ballot(neighbor: Neighbor) {

@@ -1,5 +1,7 @@
 // How the evening ends.
 import ../rules/ball { Ending }
+import ../rules/citizens { Identity }
+import ../rules/originals { Fate }
 
 pub table headline(ending: Ending) -> Str {
   :turned_away    => "Not on the list"
@@ -11,4 +13,41 @@ pub table last_word(ending: Ending) -> Str {
   :turned_away    => "You watch the ball through a gap in the coral. It looks lovely. A passing wrasse mistakes you for a shrub, and you let him."
   :invited        => "The card is made out to “The Crab”. It’s the first thing that you have ever been given under your own name. You dance sideways until dawn."
   :guest_of_honor => "You lead the first waltz, and the whole reef goes sideways after you. By next season, the Admiral is wearing a sponge in the hope of being mistaken for you."
+}
+
+pub fn announcement(celebrity: Identity) -> Str {
+  match celebrity {
+    :admiral => "He has been at sea all week, like everyone else, and is expecting a quiet evening."
+    :duchess => "She set out on Monday, being a slug, and has heard no news on the way."
+    :bishop => "He has spent the week in silent retreat, holding on to a piece of grass."
+    :diva => "She has been resting her voice in a dark cave, and speaking to nobody."
+    :taxman =>
+      "He has been at his desk since March. He is used to people having strong feelings about him."
+    :you => "You have been here all along."
+  }
+}
+
+// What becomes of an original afterward.
+pub table afterlife(celebrity: Identity, fate: Fate) -> Str {
+  :admiral | :untouched    => "The Admiral tells his story about the lobster pot, twice, and goes home happy."
+  :admiral | :adored       => "The Admiral remembers none of it, but it does sound like him. He accepts a medal."
+  :admiral | :talked_about => "The Admiral is toasted and challenged to a duel. He gets the two appointments mixed up."
+  :admiral | :disgraced    => "The Admiral court-martials himself, finds the evidence overwhelming, and is now a Rear Admiral."
+  :duchess | :untouched    => "The Duchess has not been talked about at all. She is furious."
+  :duchess | :adored       => "The Duchess learns that she is kind. She finds it exhausting, but it’s too late now."
+  :duchess | :talked_about => "The Duchess is cut dead by half the room and hugged by the rest. She prefers the first half."
+  :duchess | :disgraced    => "The Duchess flees the scandal at top speed. She should reach the door by spring."
+  :bishop  | :untouched    => "The Bishop has one small sherry and is home by nine."
+  :bishop  | :adored       => "The Bishop was apparently in two places at once. Steps are being taken to make him a saint."
+  :bishop  | :talked_about => "The Bishop concludes that he moves in mysterious ways."
+  :bishop  | :disgraced    => "The Bishop hears his own confession, and is shocked."
+  :diva    | :untouched    => "The Diva inflates in the doorway until someone notices her."
+  :diva    | :adored       => "The Diva has never done a thing for anyone, and takes eleven curtain calls for it."
+  :diva    | :talked_about => "The Diva gets mixed reviews for a performance that she never gave. She sues both sides."
+  :diva    | :disgraced    => "The Diva deflates, slowly, on one long and perfect high C."
+  :taxman  | :untouched    => "The Taxman counts the canapés, and makes a note."
+  :taxman  | :adored       => "The Taxman has never been thanked before. He has to go inside his shell for a while."
+  :taxman  | :talked_about => "The Taxman enters the thanks in one column and the abuse in another, and starts to audit himself."
+  :taxman  | :disgraced    => "The Taxman is loathed slightly more than usual. He puts it down to a job well done."
+  :you     | _             => "You get what the vote gives you."
 }

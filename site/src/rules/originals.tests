@@ -1,0 +1,25 @@
+import ./ball { rehearse }
+import ./citizens { celebrities }
+import ./plays { bare, perfect_ball_outfit, perfect_moves, play }
+import ./wardrobe { Outfit }
+
+test "an original who isn't seen double keeps the crab's promise, and the thanks for it" {
+  season = rehearse(play(perfect_moves), bare)
+  expect pieces_owed(season, :admiral) == [Piece.staghorn]
+  expect reclaimed_from(season, :admiral).is_empty()
+  expect celebrities.map(it => fate(season, it))
+    == [Fate.adored, :untouched, :disgraced, :disgraced, :disgraced]
+}
+
+test "only what moves at the ball is reclaimed there" {
+  // Polly had already found out about the queue, on the first tide.
+  season = rehearse(play(perfect_moves), perfect_ball_outfit)
+  expect reclaimed_from(season, :admiral).map(it => it.witness.label) == ["Otto", "Maureen"]
+  expect pieces_owed(season, :admiral).is_empty() and fate(season, :admiral) == :untouched
+}
+
+test "thanks and blame don't cancel out" {
+  season =
+    play([(Outfit { head: :fire_sponge }, :pose), (Outfit { head: :fire_sponge }, :cross_painting)])
+  expect fate(season, :admiral) == :talked_about
+}

@@ -1,0 +1,61 @@
+import test_tabs { css, open_tab }
+import ../playing { dress, play_five_visits }
+
+with test_tabs
+
+test "all five originals turn up, and each hears what is still credited to them" {
+  tab = open_tab("/")
+  play_five_visits(tab)
+  dress(tab, [])
+  tab.click("Make your entrance")
+
+  expected: List<(Text, List<Text>)> = [
+    (
+      "Admiral",
+      [
+        "Otto, to the one who promised to escort the mail +2",
+        "Maureen, to the one who promised to escort the mail +2",
+      ],
+    ),
+    ("Duchess", []),
+    ("Bishop", ["Shelley, to the one who got stuck in the tuba −3"]),
+    (
+      "Diva",
+      [
+        "Otto, to the one who drilled the bakery queue −2",
+        "Shelley, to the one who called Pablo a genius −1",
+      ],
+    ),
+    ("Taxman", ["Finn, to the one who lent out the cathedral bells −2"]),
+  ]
+
+  for (name, remarks) in expected {
+    expect tab.texts(css("h2")) == ["Enter the {name}"]
+    expect tab.texts(css(".about")) == remarks
+    expect tab.count(css(".feeling")) == remarks.size
+    expect tab.is_visible("A promise is a promise. The {name} is made to wear the staghorn.")
+      == (name == "Admiral")
+    tab.click(if name == "Taxman" { "On to the vote" } else { "Next arrival" })
+  }
+
+  expect tab.texts(css(".epilogue .hearts")) == ["+4", "0", "−3", "−3", "−2"]
+  expect tab.has_text(css(".epilogue"), "The Bishop hears his own confession")
+}
+
+test "those who see two Admirals take his promise off him" {
+  tab = open_tab("/")
+  play_five_visits(tab)
+  tab.click("Make your entrance")
+  expect tab.count(css(".stamp")) == 4 and tab.count(css(".owed")) == 0
+  expect tab.texts(css(".about")) == ["Otto moves it to you +2", "Maureen moves it to you +2"]
+}
+
+test "turning back in the middle of the arrivals starts them again" {
+  tab = open_tab("/")
+  play_five_visits(tab)
+  for button in ["Make your entrance", "Next arrival", "Turn back", "Make your entrance"] {
+    tab.click(button)
+  }
+
+  expect tab.texts(css("h2")) == ["Enter the Admiral"]
+}
