@@ -11,7 +11,7 @@ import ./screens/verdict { Verdict }
 view Page() {
   <main class="light reef">
     <TopBar/>
-    if game.is_reading and game.season.visits.last() is some(visit) {
+    if game.latest_visit is some(visit) {
       <Outcome visit={visit}/>
     } else if game.season.tide() is some(tide) {
       <Dressing tide={tide}/>

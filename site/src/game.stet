@@ -1,55 +1,76 @@
-// The game in progress. The views read it here, and change it only through these functions.
+// The game in progress, which is saved in the browser and is the same in every tab. The views read
+// it here, and change it only through these functions.
+import json { Json }
+import storage
 import ./rules/citizens { celebrities }
 import ./rules/deeds { Deed, Place }
 import ./rules/season { Season }
 import ./rules/wardrobe { Outfit, Piece, Slot }
 
-pub var season = Season()
-pub var place = Place.bakery
-var chosen = Outfit {}
+data Progress {
+  season: Season = Season(),
+  place: Place = :bakery,
+  outfit: Outfit = Outfit {},
+  // Whether the story of the latest visit is still on the screen.
+  is_reading: Bool = false,
+  arrivals_seen: u8 = 0,
+}
 
-// Whether the story of the latest visit is still on the screen.
-pub var is_reading = false
+Progress is Json
 
-var arrivals_seen = 0
+live saved = storage.slot("mistaken-for-the-admiral", Progress {})
 
-// The original who is making an entrance, until they've all been seen.
-pub live arriving = celebrities.get(@arrivals_seen)
+pub live season = @saved.value.season
+pub live place = @saved.value.place
+pub live outfit = @season.wearable(@saved.value.outfit)
 
-// Turning back the tide can take away a piece that the player had chosen.
-pub live outfit = @season.wearable(@chosen)
+// The visit whose story is being told.
+pub live latest_visit = if @saved.value.is_reading { @season.visits.last() } else { none }
 
 // The tide that's on the screen, or none at the ball.
-pub live current_tide = if @is_reading { @season.visits.last()?.tide } else { @season.tide() }
+pub live current_tide = if @latest_visit is some(visit) { some(visit.tide) } else { @season.tide() }
 
-pub fn put_on(piece: Piece) { @chosen = @outfit.wearing(piece) }
+// The original who is making an entrance, until they've all been seen.
+pub live arriving = celebrities.get(@saved.value.arrivals_seen)
 
-pub fn take_off(slot: Slot) { @chosen = @outfit.without(slot) }
+pub fn put_on(piece: Piece) { @saved.change(it => it.outfit = it.outfit.wearing(piece)) }
 
-pub fn choose_place(next: Place) { @place = next }
+pub fn take_off(slot: Slot) { @saved.change(it => it.outfit = it.outfit.without(slot)) }
 
+pub fn choose_place(next: Place) { @saved.change(it => it.place = next) }
+
+// The page offers only what the rules allow. So a refusal means that another tab has just moved
+// the game on, and this one is about to catch up.
 pub fn do_deed(deed: Deed) {
-  @season.visit(@outfit, deed) catch _ { return }
-  @is_reading = true
+  @saved.change(it => {
+    it.season.visit(it.season.wearable(it.outfit), deed) catch _ { return }
+    it.is_reading = true
+  })
 }
 
-pub fn read_on() { @is_reading = false }
+pub fn read_on() { @saved.change(it => it.is_reading = false) }
 
 pub fn enter_ball() {
-  @season.enter_ball(@outfit) catch _ { return }
-  @arrivals_seen = 0
+  @saved.change(it => {
+    it.season.enter_ball(it.season.wearable(it.outfit)) catch _ { return }
+    it.arrivals_seen = 0
+  })
 }
 
-pub fn next_arrival() { @arrivals_seen += 1 }
+pub fn next_arrival() {
+  @saved.change(it => if it.arrivals_seen < celebrities.size { it.arrivals_seen += 1 })
+}
 
 // Goes back to just before the last choice, in the same place and outfit.
 pub fn turn_back() {
-  if @season.ball_outfit is not none { return @season.turn_back() }
-  visit = copy @season.visits.last() else return
-  @season.turn_back()
-  (@place, @chosen, @is_reading) = (visit.deed.place, visit.outfit, false)
+  @saved.change(it => {
+    if it.season.ball_outfit is none and it.season.visits.last() is some(visit) {
+      (it.place, it.outfit) = (visit.deed.place, visit.outfit)
+    }
+
+    it.season.turn_back()
+    it.is_reading = false
+  })
 }
 
-pub fn start_over() {
-  (@season, @place, @chosen, @is_reading) = (Season(), :bakery, Outfit {}, false)
-}
+pub fn start_over() { @saved.set(Progress {}) }

@@ -87,3 +87,24 @@ pub fn Season.turn_back(edit self) {
 
   if @ball_outfit is none { @visits.pop() } else { @ball_outfit = none }
 }
+
+pub data Choices { visits: List<Visit>, ball_outfit: Outfit? }
+
+// A season is saved as the player's choices. Loading makes them again, one at a time, so it
+// rejects any that break the rules.
+pub Season is StandIn {
+  fn stand_in(self) -> Choices { Choices { visits: @visits, ball_outfit: @ball_outfit } }
+
+  fn from_stand_in(take choices: Choices) -> Season? {
+    var season = Season()
+    for visit in choices.visits {
+      season.visit(visit.outfit, visit.deed) catch _ { return none }
+    }
+
+    if choices.ball_outfit is some(outfit) {
+      season.enter_ball(outfit) catch _ { return none }
+    }
+
+    season
+  }
+}

@@ -1,0 +1,54 @@
+import test_tabs { css, open_tab }
+import ./playing { admiral_and_diva, dress, go_to, play_five_visits, visit }
+
+with test_tabs
+
+const key = "mistaken-for-the-admiral"
+
+test "a reload keeps the outfit, the place and the story that's being read" {
+  tab = open_tab("/")
+  go_to(tab, "Studio")
+  dress(tab, admiral_and_diva)
+  tab.reload()
+  expect tab.texts(css(".thought text")) == ["Admiral", "Diva"]
+
+  tab.click("Pose for a heroic portrait")
+  tab.reload()
+  expect tab.texts(css("h2")) == ["Pose for a heroic portrait"]
+}
+
+test "a reload at the ball goes on from the same arrival" {
+  tab = open_tab("/")
+  play_five_visits(tab)
+  tab.click("Make your entrance")
+  tab.click("Next arrival")
+  tab.reload()
+  expect tab.texts(css("h2")) == ["Enter the Duchess"]
+}
+
+test "two tabs play one game" {
+  first = open_tab("/")
+  second = open_tab("/")
+  visit(first, "Tavern", [], "Wash the glasses")
+  second.click("Next tide")
+  visit(second, "Studio", [], "Rinse the brushes")
+  first.click("Turn back")
+  expect second.texts(css(".standing"))[2..4] == ["Maureen +1", "Pablo 0"]
+}
+
+test "a saved game that breaks the rules is replaced by a new one" {
+  tab = open_tab("/")
+  visit(tab, "Bakery", [], "Sweep up the crumbs")
+  honest = tab.stored(:local, key) else panic("nothing was saved")
+  tab.store(:local, key, honest.replace("sweep_crumbs", "order_queue"))
+  tab.reload()
+  expect tab.is_disabled("Turn back")
+}
+
+test "the game can still be played when nothing can be saved" {
+  tab = open_tab("/")
+  tab.set_storage_full(true)
+  visit(tab, "Bakery", admiral_and_diva, "Order the queue into line")
+  tab.click("Next tide")
+  expect tab.has_text(css(".goal"), "Votes so far: 1.")
+}
