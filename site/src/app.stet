@@ -1,3 +1,4 @@
+// The page, which shows whichever screen the game has reached.
 import widgets/dialog
 import widgets/tooltips
 import ./game
@@ -6,25 +7,34 @@ import ./screens/arrival { Arrival }
 import ./screens/cloakroom { Cloakroom }
 import ./screens/dressing { Dressing }
 import ./screens/outcome { Outcome }
+import ./screens/title { Title }
 import ./screens/verdict { Verdict }
 
 view Page() {
   <main class="light reef">
-    <TopBar/>
-    if game.latest_visit is some(visit) {
-      <Outcome visit={visit}/>
-    } else if game.season.tide() is some(tide) {
-      <Dressing tide={tide}/>
-    } else if game.season.ball_outfit is some(outfit) {
-      if game.arriving is some(celebrity) {
-        <Arrival key={celebrity.name} celebrity={celebrity} outfit={outfit}/>
-      } else {
-        <Verdict outfit={outfit}/>
-      }
+    if game.has_begun {
+      <TopBar/>
+      <Screen/>
     } else {
-      <Cloakroom/>
+      <Title/>
     }
     <dialog.ConfirmDialog/>
     <tooltips.Tooltips/>
   </main>
+}
+
+view Screen() {
+  if game.latest_visit is some(visit) {
+    <Outcome visit={visit}/>
+  } else if game.season.tide() is some(tide) {
+    <Dressing key={tide.name} tide={tide}/>
+  } else if game.season.ball_outfit is some(outfit) {
+    if game.arriving is some(celebrity) {
+      <Arrival key={celebrity.name} celebrity={celebrity} outfit={outfit}/>
+    } else {
+      <Verdict outfit={outfit}/>
+    }
+  } else {
+    <Cloakroom/>
+  }
 }

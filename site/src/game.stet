@@ -8,6 +8,7 @@ import ./rules/season { Season }
 import ./rules/wardrobe { Outfit, Piece, Slot }
 
 data Progress {
+  has_begun: Bool = false,
   season: Season = Season(),
   place: Place = :bakery,
   outfit: Outfit = Outfit {},
@@ -20,6 +21,7 @@ Progress is Json
 
 live saved = storage.slot("mistaken-for-the-admiral", Progress {})
 
+pub live has_begun = @saved.value.has_begun
 pub live season = @saved.value.season
 pub live place = @saved.value.place
 pub live outfit = @season.wearable(@saved.value.outfit)
@@ -32,6 +34,8 @@ pub live current_tide = if @latest_visit is some(visit) { some(visit.tide) } els
 
 // The original who is making an entrance, until they've all been seen.
 pub live arriving = celebrities.get(@saved.value.arrivals_seen)
+
+pub fn begin() { @saved.change(it => it.has_begun = true) }
 
 pub fn put_on(piece: Piece) { @saved.change(it => it.outfit = it.outfit.wearing(piece)) }
 
@@ -73,4 +77,4 @@ pub fn turn_back() {
   })
 }
 
-pub fn start_over() { @saved.set(Progress {}) }
+pub fn start_over() { @saved.set(Progress { has_begun: true }) }

@@ -1,12 +1,12 @@
 import test_tabs { css, open_tab }
-import ./playing { admiral_and_diva, dress, go_to, play_five_visits, visit }
+import ./playing { admiral_and_diva, dress, go_to, open_game, play_five_visits, visit }
 
 with test_tabs
 
 const key = "mistaken-for-the-admiral"
 
 test "a reload keeps the outfit, the place and the story that's being read" {
-  tab = open_tab("/")
+  tab = open_game()
   go_to(tab, "Studio")
   dress(tab, admiral_and_diva)
   tab.reload()
@@ -18,7 +18,7 @@ test "a reload keeps the outfit, the place and the story that's being read" {
 }
 
 test "a reload at the ball goes on from the same arrival" {
-  tab = open_tab("/")
+  tab = open_game()
   play_five_visits(tab)
   tab.click("Make your entrance")
   tab.click("Next arrival")
@@ -27,7 +27,7 @@ test "a reload at the ball goes on from the same arrival" {
 }
 
 test "two tabs play one game" {
-  first = open_tab("/")
+  first = open_game()
   second = open_tab("/")
   visit(first, "Tavern", [], "Wash the glasses")
   second.click("Next tide")
@@ -37,16 +37,17 @@ test "two tabs play one game" {
 }
 
 test "a saved game that breaks the rules is replaced by a new one" {
-  tab = open_tab("/")
+  tab = open_game()
   visit(tab, "Bakery", [], "Sweep up the crumbs")
   honest = tab.stored(:local, key) else panic("nothing was saved")
   tab.store(:local, key, honest.replace("sweep_crumbs", "order_queue"))
   tab.reload()
+  tab.click("Get dressed")
   expect tab.is_disabled("Turn back")
 }
 
 test "the game can still be played when nothing can be saved" {
-  tab = open_tab("/")
+  tab = open_game()
   tab.set_storage_full(true)
   visit(tab, "Bakery", admiral_and_diva, "Order the queue into line")
   tab.click("Next tide")

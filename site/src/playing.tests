@@ -1,7 +1,13 @@
 // Steps that the page tests share.
-import test_tabs { BrowserTab, css }
+import test_tabs { BrowserTab, css, open_tab }
 
 pub const admiral_and_diva: List<Text> = ["Fire sponge", "Violet frill", "Vent stones"]
+
+pub fn open_game() -> BrowserTab {
+  tab = open_tab("/")
+  tab.click("Get dressed")
+  tab
+}
 
 pub fn go_to(tab: BrowserTab, place: Str) { tab.click(css("[role=tab] .place-name", text: place)) }
 

@@ -4,14 +4,20 @@ import widgets/dialog
 import ../art/cast { IdentityPortrait }
 import ../game
 import ../rules/visits { Tide }
+import ./how_to_play { HowToPlay, timetable_entry }
 
 pub view TopBar() {
+  var is_help_open = false
   live is_new = game.season.visits.is_empty()
 
   <header class="top-bar">
     <h1>"Mistaken for the Admiral"</h1>
     <Tides/>
     <div class="tools">
+      <button class="ghost" on.click={@is_help_open = true}>
+        <Icon name={icons.circle_question_mark}/>
+        <span>"How to play"</span>
+      </button>
       <button class="ghost" disabled={@is_new} on.click={game.turn_back()}>
         <Icon name={icons.undo_2}/>
         <span>"Turn back"</span>
@@ -22,6 +28,7 @@ pub view TopBar() {
       </button>
     </div>
   </header>
+  if @is_help_open { <HowToPlay on.close={@is_help_open = false}/> }
 }
 
 view Tides() {
@@ -39,10 +46,6 @@ view Tides() {
       "Ball"
     </li>
   </ol>
-}
-
-pub fn timetable_entry(tide: Tide) -> Text {
-  "{tide.label}: {tide.caller.label} calls at the {tide.calls_at.label}"
 }
 
 fn ask_to_start_over() {

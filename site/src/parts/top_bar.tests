@@ -1,10 +1,10 @@
-import test_tabs { css, open_tab }
-import ../playing { dress, go_to, visit }
+import test_tabs { css }
+import ../playing { dress, go_to, open_game, visit }
 
 with test_tabs
 
 test "the tide moves on once the story has been read" {
-  tab = open_tab("/")
+  tab = open_game()
   visit(tab, "Tavern", [], "Wash the glasses")
   expect tab.texts(css("[aria-current=step]")) == ["First tide: the Admiral calls at the Bakery"]
   tab.click("Next tide")
@@ -12,7 +12,7 @@ test "the tide moves on once the story has been read" {
 }
 
 test "turning back restores the place and the outfit, and takes back the loot" {
-  tab = open_tab("/")
+  tab = open_game()
   expect tab.is_disabled("Turn back")
   visit(tab, "Clinic", ["Sea mint"], "Shuffle the patients’ charts")
   tab.click("Next tide")
@@ -26,7 +26,7 @@ test "turning back restores the place and the outfit, and takes back the loot" {
 }
 
 test "starting over asks first" {
-  tab = open_tab("/")
+  tab = open_game()
   visit(tab, "Tavern", [], "Wash the glasses")
   tab.click("Start over")
   tab.press("escape")

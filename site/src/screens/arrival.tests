@@ -1,10 +1,10 @@
-import test_tabs { css, open_tab }
-import ../playing { dress, play_five_visits }
+import test_tabs { css }
+import ../playing { dress, open_game, play_five_visits }
 
 with test_tabs
 
 test "all five originals turn up, and each hears what is still credited to them" {
-  tab = open_tab("/")
+  tab = open_game()
   play_five_visits(tab)
   dress(tab, [])
   tab.click("Make your entrance")
@@ -43,7 +43,7 @@ test "all five originals turn up, and each hears what is still credited to them"
 }
 
 test "those who see two Admirals take his promise off him" {
-  tab = open_tab("/")
+  tab = open_game()
   play_five_visits(tab)
   tab.click("Make your entrance")
   expect tab.count(css(".stamp")) == 4 and tab.count(css(".owed")) == 0
@@ -51,7 +51,7 @@ test "those who see two Admirals take his promise off him" {
 }
 
 test "turning back in the middle of the arrivals starts them again" {
-  tab = open_tab("/")
+  tab = open_game()
   play_five_visits(tab)
   for button in ["Make your entrance", "Next arrival", "Turn back", "Make your entrance"] {
     tab.click(button)

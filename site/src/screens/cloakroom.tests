@@ -1,10 +1,10 @@
-import test_tabs { css, open_tab }
-import ../playing { dress, play_five_visits }
+import test_tabs { css }
+import ../playing { dress, open_game, play_five_visits }
 
 with test_tabs
 
 test "the cloakroom says how each neighbor would vote on the outfit that's being tried" {
-  tab = open_tab("/")
+  tab = open_game()
   play_five_visits(tab)
   dress(tab, [])
   expect tab.texts(css(".tally"))
@@ -23,7 +23,7 @@ test "the cloakroom says how each neighbor would vote on the outfit that's being
 }
 
 test "it warns of a promise that the outfit would claim and break" {
-  tab = open_tab("/")
+  tab = open_game()
   play_five_visits(tab)
   expect tab.count(css(".broken")) == 0
   tab.click("Bare back")
@@ -32,7 +32,7 @@ test "it warns of a promise that the outfit would claim and break" {
 }
 
 test "the charts are shown a sense at a time" {
-  tab = open_tab("/")
+  tab = open_game()
   play_five_visits(tab)
   tab.click("Smell")
   expect tab.texts(css("figcaption")) == ["Maureen goes by smell", "Finn goes by smell"]

@@ -1,10 +1,10 @@
-import test_tabs { css, open_tab }
-import ../playing { admiral_and_diva, dress, go_to, visit }
+import test_tabs { css }
+import ../playing { admiral_and_diva, dress, go_to, open_game, visit }
 
 with test_tabs
 
 test "the crab wears one piece in each slot, and the racks say what it does" {
-  tab = open_tab("/")
+  tab = open_game()
   for piece in ["Tube sponge", "Kelp cloak", "Fire sponge"] { tab.click(piece) }
   expect tab.count(css(".crab [data-piece=fire_sponge]")) == 1
   expect tab.count(css(".crab [data-piece]")) == 2
@@ -20,7 +20,7 @@ test "the crab wears one piece in each slot, and the racks say what it does" {
 }
 
 test "the two neighbors in a room can take one costume for two celebrities" {
-  tab = open_tab("/")
+  tab = open_game()
   expect tab.texts(css(".thought text")) == ["Just you", "Just you"]
   for piece in ["Fire sponge", "Violet frill", "Vent stones"] { tab.click(piece) }
   expect tab.texts(css(".thought text")) == ["Admiral", "Diva"]
@@ -31,7 +31,7 @@ test "the two neighbors in a room can take one costume for two celebrities" {
 }
 
 test "a chart shows where each piece moves the crab, and whose territory that is" {
-  tab = open_tab("/")
+  tab = open_game()
   for piece in ["Fire sponge", "Violet frill", "Vent stones"] { tab.click(piece) }
 
   // Polly's chart is of color. The crab goes two toward red, two toward blue and one more to red.
@@ -47,7 +47,7 @@ test "a chart shows where each piece moves the crab, and whose territory that is
 }
 
 test "a celebrity's deed opens only while the host takes the crab for them" {
-  tab = open_tab("/")
+  tab = open_game()
   expect tab.is_disabled("Order the queue into line") and not tab.is_disabled("Sweep up the crumbs")
   tab.click("Fire sponge")
   expect not tab.is_disabled("Order the queue into line") and tab.is_disabled("Bless the sourdough")
@@ -56,7 +56,7 @@ test "a celebrity's deed opens only while the host takes the crab for them" {
 }
 
 test "a card says who will get each neighbor's hearts, once any evidence is in" {
-  tab = open_tab("/")
+  tab = open_game()
   dress(tab, admiral_and_diva)
   expect tab.texts(css(".outlook")) == [
     "Polly will take you for the Admiral, and Otto will take you for the Diva. Careful: the Admiral is about to walk in.",
@@ -72,7 +72,7 @@ test "a card says who will get each neighbor's hearts, once any evidence is in" 
 }
 
 test "the tabs and the charts show whose hearts are whose" {
-  tab = open_tab("/")
+  tab = open_game()
   visit(tab, "Bakery", admiral_and_diva, "Order the queue into line")
   tab.click("Next tide")
   expect tab.texts(css(".standing"))

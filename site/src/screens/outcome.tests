@@ -1,10 +1,10 @@
-import test_tabs { css, open_tab }
-import ../playing { admiral_and_diva, visit }
+import test_tabs { css }
+import ../playing { admiral_and_diva, open_game, visit }
 
 with test_tabs
 
 test "the real Admiral undeceives Polly, while Otto goes on blaming the Diva" {
-  tab = open_tab("/")
+  tab = open_game()
   visit(tab, "Bakery", admiral_and_diva, "Order the queue into line")
   expect tab.has_text(css("blockquote"), "Admiral! I’d know that shade of red anywhere.")
   expect tab.count(css(".caller")) == 1 and tab.count(css(".stamp")) == 1
@@ -20,7 +20,7 @@ test "the real Admiral undeceives Polly, while Otto goes on blaming the Diva" {
 }
 
 test "a slipped hat brings home an earlier blunder in the same disguise" {
-  tab = open_tab("/")
+  tab = open_game()
   visit(tab, "Bakery", ["Tube sponge"], "Climb the wedding cake")
   expect tab.texts(css(".impression li"))
     == ["The Bishop climbed the wedding cake. −3", "You climbed the wedding cake. +2"]

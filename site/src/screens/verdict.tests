@@ -1,10 +1,10 @@
-import test_tabs { css, open_tab }
-import ../playing { dress, go_to_the_vote, play_five_visits }
+import test_tabs { css }
+import ../playing { dress, go_to_the_vote, open_game, play_five_visits }
 
 with test_tabs
 
 test "six votes make the crab the guest of honor, and then it can play again" {
-  tab = open_tab("/")
+  tab = open_game()
   play_five_visits(tab)
   go_to_the_vote(tab)
   expect tab.texts(css("h2")) == ["Guest of honor"]
@@ -15,7 +15,7 @@ test "six votes make the crab the guest of honor, and then it can play again" {
 }
 
 test "a broken promise costs the crab, who can then try another outfit" {
-  tab = open_tab("/")
+  tab = open_game()
   play_five_visits(tab)
   dress(tab, ["Tube sponge", "Sea mint"])
   go_to_the_vote(tab)

@@ -1,0 +1,56 @@
+// The rules, in the player's words.
+import widgets/dialog
+import ../rules/ball { hearts_for_a_vote, votes_for_an_invitation }
+import ../rules/visits { Tide }
+
+pub view Basics() {
+  <ol class="basics">
+    <li>
+      <b>"Dress up"</b>
+      "Each neighbor goes by color, outline or smell alone, and takes you for the closest match among those they know."
+    </li>
+    <li>
+      <b>"Pay five visits"</b>
+      "Whoever you’re taken for gets the thanks and the blame, until that neighbor finds you out."
+    </li>
+    <li>
+      <b>"Face the ball"</b>
+      "The originals all turn up. Get found out for the right things, and {votes_for_an_invitation} votes of 6 will let you in."
+    </li>
+  </ol>
+}
+
+pub view HowToPlay(on.close) {
+  <dialog.Dialog class="sheet" aria-label="How to play" on.close={on.close()}>
+    <h2 tabindex="-1" autofocus>"How to play"</h2>
+    <Basics/>
+    <h3>"Getting found out"</h3>
+    <p>
+      "A neighbor finds you out when the celebrity they take you for is in the same room, or when a"
+      " piece shakes loose and you seem like someone else without it. Everything that they credited"
+      " to that celebrity, good and bad, then moves to you. They tell nobody, and can be fooled again."
+    </p>
+    <h3>"Votes and promises"</h3>
+    <p>
+      "A neighbor votes for you if your own deeds add up to {hearts_for_a_vote} hearts or more. A promise is to wear"
+      " something at the ball. If it has moved to you and you come without that piece, its hearts"
+      " count against you."
+    </p>
+    <h3>"Reading a chart"</h3>
+    <p>
+      "The dark dot is you, and each piece moves it. The color of its tile says who you’re closest"
+      " to. A tie goes to the more famous."
+    </p>
+    <h3>"Where the originals will be"</h3>
+    <ul>
+      for tide in Tide.all { <li>{timetable_entry(tide)}</li> }
+    </ul>
+    <div class="buttons">
+      <button class="primary" on.click={on.close()}>"Back to the reef"</button>
+    </div>
+  </dialog.Dialog>
+}
+
+pub fn timetable_entry(tide: Tide) -> Text {
+  "{tide.label}: {tide.caller.label} calls at the {tide.calls_at.label}"
+}

@@ -1,0 +1,22 @@
+import test_tabs { css, open_tab, wait }
+
+test "the title shows off costumes until the player begins, and then doesn't come back"
+    with test_tabs {
+  tab = open_tab("/")
+  expect tab.texts(css(".thought text")) == ["Admiral", "Diva"]
+  wait(4s)
+  expect tab.texts(css(".thought text")) == ["Bishop", "Taxman"]
+
+  tab.click("Get dressed")
+  tab.reload()
+  expect tab.is_checked("Bare head") and not tab.is_visible("Get dressed")
+}
+
+test "the rules can be read again during the game" with test_tabs {
+  tab = open_tab("/")
+  tab.click("Get dressed")
+  tab.click("How to play")
+  expect tab.has_text(css("dialog"), "Fourth tide: the Diva calls at the Clinic")
+  tab.click("Back to the reef")
+  expect tab.count(css("dialog")) == 0
+}
