@@ -40,9 +40,9 @@ h1, h2, h3 { font-family: var(--font-heading); font-weight: 700; letter-spacing:
 .story { padding: 1.2rem; font-size: 1rem; }
 .story h2 { margin: -0.5rem 0 0; font-size: 1.6rem; line-height: 1.15; }
 .story p { margin: 0; }
-dialog.sheet { width: 54rem; max-width: calc(100vw - 1.5rem); background: var(--paper); color: var(--ink); }
-dialog.sheet h2 { font-size: 1.6rem; }
-dialog.sheet .buttons { margin-top: 1rem; }
+dialog.notes { --background: var(--paper); --row-background: var(--paper); width: 60rem; max-width: calc(100vw - 1.5rem); background: var(--paper); color: var(--ink); }
+dialog.notes h2 { font-size: 1.6rem; }
+dialog.notes .buttons { margin-top: 1rem; }
 .eyebrow { margin: 0; font: var(--eyebrow); letter-spacing: 0.08em; text-transform: uppercase; color: var(--faded); }
 .buttons { display: flex; flex-wrap: wrap; justify-content: end; gap: 0.5rem; }
 [tabindex="-1"]:focus { outline: none; }

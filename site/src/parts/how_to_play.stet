@@ -21,7 +21,7 @@ pub view Basics() {
 }
 
 pub view HowToPlay(on.close) {
-  <dialog.Dialog class="sheet" aria-label="How to play" on.close={on.close()}>
+  <dialog.Dialog class="notes" aria-label="How to play" on.close={on.close()}>
     <h2 tabindex="-1" autofocus>"How to play"</h2>
     <Basics/>
     <h3>"Getting found out"</h3>

@@ -4,9 +4,11 @@ import widgets/dialog
 import ../art/cast { IdentityPortrait }
 import ../game
 import ../rules/visits { Tide }
+import ./gossip { Gossip }
 import ./how_to_play { HowToPlay, timetable_entry }
 
 pub view TopBar() {
+  var is_gossip_open = false
   var is_help_open = false
   live is_new = game.season.visits.is_empty()
 
@@ -14,6 +16,10 @@ pub view TopBar() {
     <h1>"Mistaken for the Admiral"</h1>
     <Tides/>
     <div class="tools">
+      <button class="ghost" on.click={@is_gossip_open = true}>
+        <Icon name={icons.messages_square}/>
+        <span>"Gossip"</span>
+      </button>
       <button class="ghost" on.click={@is_help_open = true}>
         <Icon name={icons.circle_question_mark}/>
         <span>"How to play"</span>
@@ -28,6 +34,7 @@ pub view TopBar() {
       </button>
     </div>
   </header>
+  if @is_gossip_open { <Gossip on.close={@is_gossip_open = false}/> }
   if @is_help_open { <HowToPlay on.close={@is_help_open = false}/> }
 }
 

@@ -1,0 +1,76 @@
+// A table of everything that anyone remembers.
+import fields
+import extra/data_table
+import widgets/dialog
+import ../game
+import ../rules/ball { worth }
+import ../rules/memories { Memory, memories }
+import ../rules/season { Season }
+import ../rules/visits { Evidence }
+import ../words/names { capitalized }
+import ../words/script { script }
+import ./heart_count { Hearts }
+
+pub data Rumor {
+  tide: Int,
+  witness: Text,
+  deed: Text,
+  taken_for: Text,
+  credited_to: Text,
+  hearts: Int,
+}
+
+pub Rumor is fields.Fields
+
+pub view Gossip(on.close) {
+  live columns = [
+    data_table.column("tide", "Tide"),
+    data_table.column("witness", "Witness"),
+    data_table.column("deed", "Someone…"),
+    data_table.column("taken_for", "Taken for"),
+    data_table.column("credited_to", "Now credited to"),
+    data_table.column("hearts", "Hearts", numeric: true),
+  ]
+  live rumors = memories(game.season).map(memory => rumor(game.season, memory))
+  live table = data_table.table(@rumors, it => "{it.tide}-{it.witness}", @columns)
+
+  <dialog.Dialog class="notes" aria-label="Reef gossip" on.close={on.close()}>
+    <h2 tabindex="-1" autofocus>"Reef gossip"</h2>
+    <data_table.Table
+      table={@table}
+      label="Who believes what"
+      empty="Nobody has anything on you yet. Pay a visit."
+    >
+      view cell(row, field) {
+        if field == "hearts" {
+          <Hearts count={row.hearts}/>
+        } else {
+          "{@table.cell_text(row, field)}"
+        }
+      }
+    </data_table.Table>
+    <div class="buttons">
+      <button class="primary" on.click={on.close()}>"Back to the reef"</button>
+    </div>
+  </dialog.Dialog>
+}
+
+fn rumor(season: Season, memory: Memory) -> Rumor {
+  Rumor {
+    tide: Int(memory.tide) + 1,
+    witness: memory.witness.label,
+    deed: script(memory.deed).gossip,
+    taken_for: capitalized(memory.taken_for.label),
+    credited_to: capitalized(memory.credited_to().label) + reason(memory.evidence),
+    hearts: worth(season, memory),
+  }
+}
+
+fn reason(evidence: Evidence?) -> Text {
+  seen = evidence else return ""
+  match seen {
+    :slip(tide, piece) => ", since the {piece.label.lower_ascii()} slipped on tide {Int(tide) + 1}"
+    :double(tide) => ", since seeing two on tide {Int(tide) + 1}"
+    :double_at_ball => ", since seeing two at the ball"
+  }
+}

@@ -1,0 +1,22 @@
+import test_tabs { css }
+import ../playing { admiral_and_diva, open_game, visit }
+
+with test_tabs
+
+test "the gossip says who was perceived, who has the credit now, and why" {
+  tab = open_game()
+  tab.click("Gossip")
+  expect tab.is_visible("Nobody has anything on you yet. Pay a visit.")
+  tab.press("escape")
+
+  visit(tab, "Bakery", admiral_and_diva, "Order the queue into line")
+  tab.click("Next tide")
+  visit(tab, "Bakery", ["Tube sponge"], "Bless the sourdough")
+  tab.click("Gossip")
+  expect tab.texts(css("tbody td")).chunks(6).map(row => row.join(" | ")) == [
+    "1 | Polly | drilled the bakery queue | The Admiral | You, since seeing two on tide 1 | +2",
+    "1 | Otto | drilled the bakery queue | The Diva | The Diva | −2",
+    "2 | Polly | blessed the sourdough | The Bishop | You, since the tube sponge slipped on tide 2 | +2",
+    "2 | Otto | blessed the sourdough | You | You | −1",
+  ]
+}
