@@ -47,6 +47,18 @@ dialog.notes .buttons { margin-top: 1rem; }
 .buttons { display: flex; flex-wrap: wrap; justify-content: end; gap: 0.5rem; }
 [tabindex="-1"]:focus { outline: none; }
 
+/* On a narrow screen, the stage stays in view while the crab is dressed, and so does the way on. */
+@media (max-width: 60rem) {
+  .reef { max-width: 44rem; padding: 0 0.6rem 5.5rem; }
+  .workbench { display: flex; flex-direction: column; align-items: stretch; }
+  .onward { position: fixed; inset: auto 0 0; z-index: 3; padding: 0.6rem 0.8rem; background: var(--paper); box-shadow: 0 -4px 16px #06202d66; }
+  .onward > :only-child { flex: 1; }
+}
+
+@media (max-width: 40rem) and (min-height: 36rem) {
+  .scene.mirror { position: sticky; top: 0; z-index: 2; margin: -0.3rem -0.6rem; padding: 0.3rem 0.6rem; background: var(--deep); }
+}
+
 /* Drawings */
 
 .inked { stroke: var(--ink); stroke-width: 3; stroke-linecap: round; stroke-linejoin: round; }

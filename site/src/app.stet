@@ -24,6 +24,14 @@ view Page() {
 }
 
 view Screen() {
+  // Each screen is read from the top, wherever the button that led to it was.
+  task show_top {
+    restart on game.season, game.latest_visit, game.arriving
+
+    await next_draw()
+    Window.scroll_to("top")
+  }
+
   if game.latest_visit is some(visit) {
     <Outcome visit={visit}/>
   } else if game.season.tide() is some(tide) {

@@ -24,9 +24,9 @@ pub Rumor is fields.Fields
 
 pub view Gossip(on.close) {
   live columns = [
+    data_table.column("deed", "Deed"),
     data_table.column("tide", "Tide"),
     data_table.column("witness", "Witness"),
-    data_table.column("deed", "Someone…"),
     data_table.column("taken_for", "Taken for"),
     data_table.column("credited_to", "Now credited to"),
     data_table.column("hearts", "Hearts", numeric: true),
@@ -59,7 +59,7 @@ fn rumor(season: Season, memory: Memory) -> Rumor {
   Rumor {
     tide: Int(memory.tide) + 1,
     witness: memory.witness.label,
-    deed: script(memory.deed).gossip,
+    deed: capitalized(script(memory.deed).gossip),
     taken_for: capitalized(memory.taken_for.label),
     credited_to: capitalized(memory.credited_to().label) + reason(memory.evidence),
     hearts: worth(season, memory),

@@ -14,9 +14,9 @@ test "the gossip says who was perceived, who has the credit now, and why" {
   visit(tab, "Bakery", ["Tube sponge"], "Bless the sourdough")
   tab.click("Gossip")
   expect tab.texts(css("tbody td")).chunks(6).map(row => row.join(" | ")) == [
-    "1 | Polly | drilled the bakery queue | The Admiral | You, since seeing two on tide 1 | +2",
-    "1 | Otto | drilled the bakery queue | The Diva | The Diva | −2",
-    "2 | Polly | blessed the sourdough | The Bishop | You, since the tube sponge slipped on tide 2 | +2",
-    "2 | Otto | blessed the sourdough | You | You | −1",
+    "Drilled the bakery queue | 1 | Polly | The Admiral | You, since seeing two on tide 1 | +2",
+    "Drilled the bakery queue | 1 | Otto | The Diva | The Diva | −2",
+    "Blessed the sourdough | 2 | Polly | The Bishop | You, since the tube sponge slipped on tide 2 | +2",
+    "Blessed the sourdough | 2 | Otto | You | You | −1",
   ]
 }

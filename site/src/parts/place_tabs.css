@@ -27,3 +27,12 @@
 .standing { display: block; font-size: 0.8rem; line-height: 1.2; }
 .vote { position: absolute; bottom: 0.2rem; left: 2.1rem; width: 1.15rem; height: 1.15rem; padding: 0.15rem; border-radius: 50%; background: #1d7a4c; color: #fff; stroke-width: 4; }
 .expected { --portrait: 1.75rem; position: absolute; top: -0.35rem; right: -0.2rem; display: grid; border-radius: 50%; box-shadow: 0 0 0 2px var(--gold); }
+
+@media (max-width: 60rem) {
+  .places { --portrait: 2rem; grid-template-columns: repeat(3, 1fr); gap: 0.4rem; }
+  .places :global([role=tab]) { gap: 0.3rem; padding: 0.35rem 0.3rem; }
+  .place-name { font-size: 0.88rem; }
+  .standing { font-size: 0.72rem; }
+  .vote { bottom: 0.1rem; left: 1.3rem; }
+  .expected { --portrait: 1.4rem; }
+}

@@ -10,3 +10,16 @@ h1 { margin: 0; font-size: 1.55rem; font-style: italic; color: #fff; }
 .tides li:has(~ [aria-current=step]) { opacity: 0.35; filter: grayscale(1); }
 .tides [aria-current=step] { box-shadow: 0 0 0 2px var(--deep), 0 0 0 5px var(--gold); }
 .ball { padding: 0.25rem 0.7rem; background: #ffffff26; font: 700 0.95rem var(--font-heading); color: var(--gold); }
+
+/* The buttons keep their words for screen readers. */
+@media (max-width: 68rem) {
+  .tools span { position: absolute; width: 1px; height: 1px; overflow: hidden; clip-path: inset(50%); }
+}
+
+@media (max-width: 40rem) {
+  .top-bar { gap: 0.3rem 0; }
+  h1 { width: 100%; font-size: 1.3rem; }
+  .tides { --portrait: 1.5rem; gap: 0.4rem; padding-inline-start: 0.3rem; }
+  .ball { padding: 0.15rem 0.5rem; font-size: 0.85rem; }
+  .tools button { padding-inline: 0.55rem; }
+}

@@ -12,7 +12,7 @@ pub view TopBar() {
   var is_help_open = false
   live is_new = game.season.visits.is_empty()
 
-  <header class="top-bar">
+  <header id="top" class="top-bar">
     <h1>"Mistaken for the Admiral"</h1>
     <Tides/>
     <div class="tools">

@@ -42,7 +42,7 @@ pub view Arrival(celebrity: Identity, outfit: Outfit) {
         </p>
       }
       <p class="fate">{afterlife(celebrity, fate(game.season, celebrity))}</p>
-      <div class="buttons">
+      <div class="buttons onward">
         <button class="primary" on.click={game.next_arrival()}>
           if celebrity == celebrities.last() { "On to the vote" } else { "Next arrival" }
           <Icon name={icons.arrow_right}/>

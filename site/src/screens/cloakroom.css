@@ -10,3 +10,13 @@ h3 { --portrait: 2rem; display: flex; align-items: center; gap: 0.5rem; margin: 
 .entrance p { margin: 0; font-size: 0.88rem; }
 .entrance b { display: block; }
 .entrance button { flex: none; }
+
+@media (max-width: 60rem) {
+  .entrance { border-radius: 0; }
+}
+
+@media (max-width: 40rem) {
+  .voters { grid-template-columns: repeat(2, 1fr); }
+  h3 { gap: 0.3rem; font-size: 0.95rem; }
+  h3 :global(.portrait) { display: none; }
+}

@@ -23,7 +23,7 @@ pub view Cloakroom() {
   live rehearsal = rehearse(game.season, game.outfit)
 
   <div class="workbench">
-    <div class="scene">
+    <div class="scene mirror">
       <Ballroom label="The six neighbors wait at the door of the ball">
         view overhead(neighbor) { <Thought of={neighbor.recognize(game.outfit)} lean={0}/> }
         <g transform="translate(450 372) scale(0.95)"><Crab outfit={game.outfit}/></g>
@@ -32,7 +32,7 @@ pub view Cloakroom() {
     <div class="sidebar">
       <Wardrobe/>
       <ChartsBySense/>
-      <div class="paper entrance">
+      <div class="paper entrance onward">
         <p role="status">
           <b>"{votes(@rehearsal).with_noun("vote", "votes")} in this outfit."</b>
           " You need {votes_for_an_invitation}."

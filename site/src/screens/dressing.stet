@@ -18,7 +18,7 @@ pub view Dressing(tide: Tide) {
   <h2 class="sr-only" tabindex="-1" autofocus>"{tide.label}: dress for a visit"</h2>
   <PlaceTabs tide={tide}/>
   <tabs.Panel id="places" class="workbench">
-    <div class="scene"><Room place={@place} outfit={game.outfit}/></div>
+    <div class="scene mirror"><Room place={@place} outfit={game.outfit}/></div>
     <div class="sidebar">
       <Wardrobe/>
       <div class="paper charts">

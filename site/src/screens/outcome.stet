@@ -34,7 +34,7 @@ pub view Outcome(visit: Visit) {
         <p class="twist">"Just then, {visit.tide.caller.label} walks in. The real one."</p>
       }
       <Keepsake visit={visit}/>
-      <div class="buttons">
+      <div class="buttons onward">
         <button class="primary" on.click={game.read_on()}>
           if game.season.tide() is none { "Dress for the ball" } else { "Next tide" }
           <Icon name={icons.arrow_right}/>

@@ -38,8 +38,6 @@ pub view Verdict(outfit: Outfit) {
         <p>{last_word(@result)}</p>
       </article>
       <Epilogue/>
-      // These are well away from the last arrival's button, so that a double click can't end the
-      // game.
       <div class="buttons">
         <button on.click={game.turn_back()}>"Try another outfit"</button>
         <button class="primary" on.click={game.start_over()}>"Play again"</button>

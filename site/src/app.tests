@@ -1,0 +1,54 @@
+import test_tabs { BrowserTab, css, open_tab }
+import ./playing { admiral_and_diva, open_game, play_five_visits, visit }
+
+with test_tabs
+
+fn fits(tab: BrowserTab) -> Bool { not tab.overflows_horizontally(css("html")) }
+
+test "every screen fits a phone, and opens at its top" {
+  set_time_limit(120s)
+  tab = open_tab("/")
+  tab.resize(360, 700)
+  expect fits(tab)
+  tab.click("Get dressed")
+  expect fits(tab)
+
+  visit(tab, "Bakery", admiral_and_diva, "Climb the wedding cake")
+  expect fits(tab) and tab.bounding_box(css("h1")).y >= 0.0
+  tab.click("Turn back")
+
+  play_five_visits(tab)
+  for button in ["Make your entrance"][..] + ["Next arrival"; 4] + ["On to the vote"] {
+    expect fits(tab)
+    tab.click(button)
+  }
+
+  expect fits(tab)
+}
+
+test "a double click on Get dressed doesn't do the deed that appears beneath it" {
+  set_time_limit(120s)
+  tab = open_tab("/")
+  tab.resize(1280, 800)
+  button = tab.bounding_box("Get dressed")
+  tab.double_click("Get dressed")
+  expect tab.is_disabled("Turn back")
+
+  card = tab.bounding_box("Sweep up the crumbs")
+  expect card.x < 640.0 < card.x + card.width and card.y < button.y + button.height / 2.0
+}
+
+test "a visit can be made from the keyboard" {
+  tab = open_game()
+  tab.press_in(css("[role=tab][aria-selected=true]"), "right")
+  tab.press_in("Fire sponge", "space")
+  tab.press_in("Promise to escort the mail", "enter")
+  expect tab.is_focused(css("h2")) and tab.texts(css("h2")) == ["Promise to escort the mail"]
+}
+
+test "clicking and reloading at random never breaks the page" {
+  set_time_limit(120s)
+  tab = open_game()
+  if each(false, true) { play_five_visits(tab) }
+  tab.run_random_steps(40)
+}
