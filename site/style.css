@@ -68,7 +68,7 @@ dialog.notes .buttons { margin-top: 1rem; }
 
 .stage { display: block; width: 100%; border-radius: 1rem; }
 .stage text { text-anchor: middle; }
-.props { stroke: #4b6478; stroke-width: 2.5; opacity: 0.85; }
+.props { stroke: #4b6478; stroke-width: 2.5; }
 .sunbeams { fill: #fff; opacity: 0.13; }
 .spotlight { fill: #fff3b8; opacity: 0.2; }
 .weed { fill: none; stroke-width: 14; stroke-linecap: round; }

@@ -74,7 +74,7 @@ pub view Pablo() {
   <path fill="#c8362b" d="M-34 -110 C-56 -134 -8 -152 6 -128 Q-10 -114 -34 -110Z M-26 -136 l-4 -8"/>
   <Eye x={18} y={-152} size={13}/>
   <Eye x={45} y={-145} size={12}/>
-  <path fill="none" d="M20 -102 Q8 -92 2 -102 M20 -102 Q32 -92 38 -104 M14 -90 Q20 -86 26 -90"/>
+  <path fill="none" d="M6 -102 Q18 -86 32 -102"/>
 }
 
 // A scallop with a conductor's baton, and a few of her two hundred eyes.

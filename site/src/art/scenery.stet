@@ -1,37 +1,29 @@
-// What's behind the figures. A stage is 900 wide, and 400 high unless it says otherwise.
+// What's behind the figures. A stage is 900 wide and 400 high.
 import ../rules/deeds { Place }
 import ./shapes { Limb, Spots, star }
 
-pub view Seabed(water: Literal, far: Literal, sand: Literal = "#f6e3b4", height: Int = 400) {
-  <rect fill={water} width="900" height={height}/>
+pub view Seabed(water: Literal, far: Literal, sand: Literal = "#f6e3b4") {
+  <rect fill={water} width="900" height="400"/>
   <path
     class="sunbeams"
-    d="M150 0 h70 L120 {height} H-40Z M400 0 h110 L520 {height} H300Z M690 0 h60 L900 {height} H760Z"
+    d="M150 0 h70 L120 400 H-40Z M400 0 h110 L520 400 H300Z M690 0 h60 L900 400 H760Z"
   />
-  <g transform="translate(0 {height - 400})">
-    <path
-      fill={far}
-      d="M0 210 Q40 150 90 205 Q130 170 170 232 Q240 190 300 250 Q380 215 450 246 Q540 205 610 250 Q680 180 740 222 Q790 140 840 196 Q870 170 900 190 V400 H0Z"
-    />
-    for x in [22, 52, 850, 880] {
-      <g transform="translate({x} 330)">
-        <path class="weed" stroke={far} d="M0 0 q-20 -40 0 -75 t0 -75 t0 -{40 + x % 50}"/>
-      </g>
-    }
-    <path fill={sand} d="M0 318 Q220 292 450 310 T900 306 V400 H0Z"/>
-    <Spots
-      color="#00000014"
-      at={[(250, 376, 5), (268, 386, 3), (626, 382, 4), (646, 372, 6), (30, 352, 4), (874, 346, 5)]}
-    />
-  </g>
+  <path
+    fill={far}
+    d="M0 210 Q40 150 90 205 Q130 170 170 232 Q240 190 300 250 Q380 215 450 246 Q540 205 610 250 Q680 180 740 222 Q790 140 840 196 Q870 170 900 190 V400 H0Z"
+  />
+  for x in [22, 52, 850, 880] {
+    <g transform="translate({x} 330)">
+      <path class="weed" stroke={far} d="M0 0 q-20 -40 0 -75 t0 -75 t0 -{40 + x % 50}"/>
+    </g>
+  }
+  <path fill={sand} d="M0 318 Q220 292 450 310 T900 306 V400 H0Z"/>
+  <Spots
+    color="#00000014"
+    at={[(250, 376, 5), (268, 386, 3), (626, 382, 4), (646, 372, 6), (30, 352, 4), (874, 346, 5)]}
+  />
   for i, x in [70, 330, 372, 560, 830] key i {
-    <circle
-      class="fizz"
-      style.animation-delay="{-1900 * i}ms"
-      cx={x}
-      cy={height}
-      r={4 + i % 3 * 2}
-    />
+    <circle class="fizz" style.animation-delay="{-1900 * i}ms" cx={x} cy="410" r={4 + i % 3 * 2}/>
   }
 }
 
@@ -103,7 +95,11 @@ view Tavern() {
     d="M210 318 Q188 240 196 196 L330 216 L352 190 L392 226 L690 250 Q688 290 668 318Z"
   />
   <path fill="none" stroke="#6b4a30" d="M198 232 L686 276 M204 272 L676 300"/>
-  <Limb color="#86603f" d="M548 236 L574 60 M526 92 L612 108"/>
+  <Limb color="#86603f" d="M440 236 L462 24"/>
+  <path
+    fill="#e9e2cc"
+    d="M404 42 L520 56 Q534 100 516 142 L492 122 L474 140 L446 112 L422 130 L400 112 Q414 80 404 42Z"
+  />
   for x in [250, 306, 626] { <circle fill="#ffd45c" cx={x} cy={228 + x / 13} r="13"/> }
 }
 

@@ -5,6 +5,8 @@ h1 { margin: 0; font-size: 1.55rem; font-style: italic; color: #fff; }
 .tools button:enabled:hover { background: #ffffff26; color: #fff; }
 .tools button:disabled { opacity: 0.4; }
 
+.progress { display: flex; align-items: center; gap: 0.8rem; }
+.tide-count { font: 700 1rem var(--font-heading); }
 .tides { --portrait: 1.9rem; display: flex; align-items: center; gap: 0.5rem; margin: 0; padding: 0; list-style: none; }
 .tides li { display: grid; margin: 0; border-radius: 1rem; }
 .tides li:has(~ [aria-current=step]) { opacity: 0.35; filter: grayscale(1); }
@@ -19,6 +21,7 @@ h1 { margin: 0; font-size: 1.55rem; font-style: italic; color: #fff; }
 @media (max-width: 40rem) {
   .top-bar { gap: 0.3rem 0; }
   h1 { width: 100%; font-size: 1.3rem; }
+  .tide-count { position: absolute; top: 0.95rem; right: 0.9rem; }
   .tides { --portrait: 1.5rem; gap: 0.4rem; padding-inline-start: 0.3rem; }
   .ball { padding: 0.15rem 0.5rem; font-size: 0.85rem; }
   .tools button { padding-inline: 0.55rem; }

@@ -14,7 +14,12 @@ pub view TopBar() {
 
   <header id="top" class="top-bar">
     <h1>"Mistaken for the Admiral"</h1>
-    <Tides/>
+    <div class="progress">
+      if game.current_tide is some(tide) {
+        <span class="tide-count">"Tide {Int(tide) + 1} of {Tide.all.size}"</span>
+      }
+      <Tides/>
+    </div>
     <div class="tools">
       <button class="ghost" on.click={@is_gossip_open = true}>
         <Icon name={icons.messages_square}/>

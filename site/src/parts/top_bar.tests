@@ -8,6 +8,7 @@ test "the tide moves on once the story has been read" {
   visit(tab, "Tavern", [], "Wash the glasses")
   expect tab.texts(css("[aria-current=step]")) == ["First tide: the Admiral calls at the Bakery"]
   tab.click("Next tide")
+  expect tab.is_visible("Tide 2 of 5")
   expect tab.texts(css("[aria-current=step]")) == ["Second tide: the Bishop calls at the Bandstand"]
 }
 

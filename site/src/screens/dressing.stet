@@ -10,7 +10,7 @@ import ../parts/wardrobe_panel { Wardrobe }
 import ../rules/ball { hearts_for_a_vote, votes, votes_for_an_invitation }
 import ../rules/citizens { Neighbor }
 import ../rules/visits { Tide }
-import ../words/names { seeming }
+import ../words/names { caption, seeming }
 
 pub view Dressing(tide: Tide) {
   live place = game.place
@@ -36,9 +36,13 @@ pub view Dressing(tide: Tide) {
     </div>
     <div class="below">
       <p class="outlook" role="status">
-        "{outlook(@place.host)}, and {outlook(@place.onlooker)}."
+        if tide == :first and game.outfit.pieces().is_empty() {
+          "Try something on, see who they take you for, and then pick a deed."
+        } else {
+          "{outlook(@place.host)}, and {outlook(@place.onlooker)}."
+        }
         if tide.calls_at == @place {
-          <strong>" Careful: {tide.caller.label} is about to walk in."</strong>
+          <strong>" The real {caption(tide.caller)} is about to walk in."</strong>
         }
       </p>
       <DeedCards place={@place} tide={tide}/>

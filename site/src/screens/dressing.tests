@@ -57,9 +57,10 @@ test "a celebrity's deed opens only while the host takes the crab for them" {
 
 test "a card says who will get each neighbor's hearts, once any evidence is in" {
   tab = open_game()
+  expect tab.has_text(css(".outlook"), "Try something on")
   dress(tab, admiral_and_diva)
   expect tab.texts(css(".outlook")) == [
-    "Polly will take you for the Admiral, and Otto will take you for the Diva. Careful: the Admiral is about to walk in.",
+    "Polly will take you for the Admiral, and Otto will take you for the Diva. The real Admiral is about to walk in.",
   ]
   expect tab.texts(css("[data-deed=order_queue] .forecast"))
     == ["Polly +2 to you Found out!", "Otto −2 to Diva"]
@@ -68,7 +69,7 @@ test "a card says who will get each neighbor's hearts, once any evidence is in" 
   go_to(tab, "Studio")
   expect tab.texts(css("[data-deed=pose] .forecast"))
     == ["Pablo +3 to Admiral", "Shelley −2 to Diva"]
-  expect not tab.has_text(css(".outlook"), "Careful")
+  expect not tab.has_text(css(".outlook"), "about to walk in")
 }
 
 test "the tabs and the charts show whose hearts are whose" {
