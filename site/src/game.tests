@@ -1,5 +1,10 @@
+import random
 import test_tabs { css, open_tab }
 import ./playing { admiral_and_diva, dress, go_to, open_game, play_five_visits, visit }
+import ./rules/ball { hearts }
+import ./rules/citizens { Neighbor }
+import ./rules/originals { left_with, reclaimed_from }
+import ./words/names { signed }
 
 with test_tabs
 
@@ -52,4 +57,40 @@ test "the game can still be played when nothing can be saved" {
   visit(tab, "Bakery", admiral_and_diva, "Order the queue into line")
   tab.click("Next tide")
   expect tab.has_text(css(".goal"), "Votes so far: 1.")
+}
+
+// A whole season of choices at random, of which the rules refuse most.
+fn random_season(seed: u64) -> Season {
+  var dice = random.new(seed), played = Season()
+  while played.ball_outfit is none {
+    var worn = Outfit {}
+    for _ in 0..4 {
+      worn = played.wearable(worn.wearing(Piece.all[dice.below(Piece.all.size)]))
+    }
+
+    if played.tide() is none {
+      played.enter_ball(worn) catch _ { panic("the outfit is wearable") }
+    } else {
+      played.visit(worn, Deed.all[dice.below(Deed.all.size)]) catch _ { continue }
+    }
+  }
+
+  played
+}
+
+// The rules are compiled separately for the page, so this checks that build against the tests' own.
+test "the ball on the page agrees with the rules, whatever the season" {
+  set_time_limit(120s)
+  played = random_season(u64(each(0..12)))
+  tab = open_tab("/")
+  tab.store(:local, key, json.encode(Progress { has_begun: true, season: played }))
+  tab.reload()
+
+  for celebrity in celebrities {
+    expect tab.count(css(".remark:not(.realization)")) == left_with(played, celebrity).size
+    expect tab.count(css(".realization")) == reclaimed_from(played, celebrity).size
+    tab.click(css(".onward button"))
+  }
+
+  expect tab.texts(css(".score")) == Neighbor.all.map(it => "{signed(hearts(played, :you, it))} ♥")
 }

@@ -1,6 +1,6 @@
 // Who lives on the reef, and how a neighbor decides who has come in.
 import ./senses { Point, Sense, distance, point }
-import ./wardrobe { Outfit }
+import ./wardrobe { Outfit, Piece }
 
 // Everyone that the crab can be taken for, from the most famous to the least.
 pub table Identity | label: Str    | color: Point  | outline: Point | smell: Point {
@@ -66,7 +66,42 @@ fn Neighbor.gap(self, spot: Point, identity: Identity) -> Int {
 }
 
 // Who the neighbor takes a crab in this outfit for.
-pub fn Neighbor.recognize(self, outfit: Outfit) -> Identity { @closest_to(outfit.position(@sense)) }
+pub fn Neighbor.recognize(self, outfit: Outfit) -> Identity {
+  claim @knows(result)
+  claim every other: Identity {
+    if @knows(other) {
+      unlikeness(@sense, outfit, result) <= unlikeness(@sense, outfit, other)
+    }
+  }
+
+  @closest_to(outfit.position(@sense))
+}
+
+// How unlike someone an outfit seems to one sense. This is worked out afresh from the tables, so
+// that the claim above doesn't share a mistake with the code's own sums.
+spec fn unlikeness(sense: Sense, outfit: Outfit, identity: Identity) -> Int {
+  head = pull(sense, outfit.head)
+  back = pull(sense, outfit.back)
+  claws = pull(sense, outfit.claws)
+  goal = match sense {
+    :color => identity.color
+    :outline => identity.outline
+    :smell => identity.smell
+  }
+
+  across = head.x + back.x + claws.x - goal.x
+  along = head.y + back.y + claws.y - goal.y
+  across * across + along * along
+}
+
+spec fn pull(sense: Sense, worn: Piece?) -> Point {
+  piece = worn else return point(0, 0)
+  match sense {
+    :color => piece.color
+    :outline => piece.outline
+    :smell => piece.smell
+  }
+}
 
 // What a neighbor can't sense makes no difference to it.
 pub proof fn only_one_sense_matters(neighbor: Neighbor, a: Outfit, b: Outfit) {

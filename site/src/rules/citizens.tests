@@ -1,5 +1,3 @@
-import ./wardrobe { Piece }
-
 test "one costume is three different celebrities to three different senses" {
   outfit = Outfit { head: :fire_sponge, back: :violet_frill, claws: :vent_stones }
   expect outfit.position(:color) == point(3, -2)
