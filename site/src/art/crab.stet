@@ -42,7 +42,7 @@ pub view Crab(outfit: Outfit, loose: Slot? = none, is_dismayed: Bool = false) {
 
 view Worn(outfit: Outfit, slot: Slot, loose: Slot?) {
   if outfit.at(slot) is some(piece) {
-    <g key={piece.name} class="worn" class.loose={loose == slot} data-piece={piece.name}>
+    <g key={piece.name} class="worn" class.loose={loose == slot}>
       <Drawing piece={piece}/>
     </g>
   }

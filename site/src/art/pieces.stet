@@ -15,23 +15,25 @@ pub view Swatch(piece: Piece) {
 }
 
 pub view Drawing(piece: Piece) {
-  match piece {
-    :fire_sponge => <FireSponge/>
-    :tube_sponge => <TubeSponge/>
-    :sea_lettuce => <SeaLettuce/>
-    :sugar_kelp => <SugarKelp/>
-    :urchin => <Urchin/>
-    :staghorn => <Staghorn/>
-    :kelp_cloak => <KelpCloak/>
-    :violet_frill => <VioletFrill/>
-    :barrel_sponge => <BarrelSponge/>
-    :smoked_wrack => <SmokedWrack/>
-    :pom_poms => <PomPom/>
-    :sea_mint => <SeaMint/>
-    :vent_stones => <VentStone/>
-    :gilded_weed => <GildedWeed/>
-    :sand_dollars => <SandDollar/>
-  }
+  <g data-piece={piece.name}>
+    match piece {
+      :fire_sponge => <FireSponge/>
+      :tube_sponge => <TubeSponge/>
+      :sea_lettuce => <SeaLettuce/>
+      :sugar_kelp => <SugarKelp/>
+      :urchin => <Urchin/>
+      :staghorn => <Staghorn/>
+      :kelp_cloak => <KelpCloak/>
+      :violet_frill => <VioletFrill/>
+      :barrel_sponge => <BarrelSponge/>
+      :smoked_wrack => <SmokedWrack/>
+      :pom_poms => <PomPom/>
+      :sea_mint => <SeaMint/>
+      :vent_stones => <VentStone/>
+      :gilded_weed => <GildedWeed/>
+      :sand_dollars => <SandDollar/>
+    }
+  </g>
 }
 
 view FireSponge() {

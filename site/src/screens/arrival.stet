@@ -68,7 +68,7 @@ pub view Arrival(celebrity: Identity, outfit: Outfit) {
 
 // The original, wearing whatever the crab promised on their behalf.
 view Original(celebrity: Identity, owed: [Piece]) {
-  <g class="inked entering">
+  <g class="inked entering original">
     for piece in owed.filter(it => it.slot == :back) {
       <g transform="scale(0.9)"><Drawing piece={piece}/></g>
     }

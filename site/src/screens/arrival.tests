@@ -59,3 +59,21 @@ test "turning back in the middle of the arrivals starts them again" {
 
   expect tab.texts(css("h2")) == ["Enter the Admiral"]
 }
+
+test "an original is thanked in each witness's own words, and wears what was promised" {
+  tab = open_game()
+  play_five_visits(tab)
+  dress(tab, [])
+  tab.click("Make your entrance")
+  expect tab.texts(css(".said")) == [
+    "“The night mail leaves at twelve, through the shark trench. You’re in front.”",
+    "“I’ve ordered the good rum, now that you’re guarding it.”",
+  ]
+  expect tab.texts(css(".feeling text")) == ["+2 ♥", "+2 ♥"]
+  expect tab.has_text(css(".fate"), "He accepts a medal.")
+  expect tab.count(css(".original [data-piece=staghorn]")) == 1
+
+  for _ in 0..2 { tab.click("Next arrival") }
+  expect tab.texts(css(".feeling text")) == ["−3 ♥"] and tab.has_text(css(".fate"), "is shocked")
+  expect tab.count(css(".original [data-piece]")) == 0
+}

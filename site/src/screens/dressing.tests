@@ -84,3 +84,17 @@ test "the tabs and the charts show whose hearts are whose" {
   expect tab.texts(css(".opinions .current")) == ["The Admiral 0", "The Diva −2"]
   expect tab.texts(css("[role=tab]:has(.expected) .place-name")) == ["Bandstand"]
 }
+
+test "the small print on the cards and the words around the charts are right" {
+  tab = open_game()
+  go_to(tab, "Tavern")
+  expect tab.texts(css(".small-print")) == [
+    "Shakes loose what’s on your claws",
+    "Promise: wear the tube sponge at the ball",
+    "Blunder: you keep the smoked wrack",
+  ]
+
+  // The words go top, bottom, left and right.
+  expect tab.texts(css(".chart text"))
+    == ["smoky", "minty", "rank", "sweet", "gold", "blue", "green", "red"]
+}

@@ -29,7 +29,7 @@ test "a slipped hat brings home an earlier blunder in the same disguise" {
   expect not tab.is_disabled("Sugar kelp")
 
   tab.click("Bless the sourdough")
-  expect tab.count(css(".loose[data-piece=tube_sponge]")) == 1 and tab.count(css(".caller")) == 0
+  expect tab.count(css(".loose [data-piece=tube_sponge]")) == 1 and tab.count(css(".caller")) == 0
   expect tab.texts(css(".impression h3"))
     == ["Polly saw the Bishop come apart. It was you all along!", "Otto knew that it was you."]
   expect tab.texts(css(".impression li")) == [
