@@ -23,7 +23,7 @@ test "all five originals turn up, and each hears what is still credited to them"
       "Diva",
       [
         "Otto, to the one who drilled the bakery queue −2",
-        "Shelley, to the one who called Pablo a genius −1",
+        "Shelley, to the one who saw genius in a drop cloth −1",
       ],
     ),
     ("Taxman", ["Finn, to the one who lent out the cathedral bells −2"]),

@@ -22,7 +22,7 @@ pub fn script(deed: Deed) -> Script {
     }
     :model_icing => Script {
       offer: "Promise to model her icing",
-      gossip: "promised to model Polly’s icing",
+      gossip: "promised to model the bakery’s icing",
       story: "You let it be known that this season one will be wearing dessert. Polly has to sit down. Otto offers to deliver the press releases.",
       host_says: "I’ve told everyone that you’re wearing my sugar kelp tonight.",
       onlooker_says: "I delivered nine hundred leaflets about your hat.",
@@ -92,7 +92,7 @@ pub fn script(deed: Deed) -> Script {
     }
     :hold_wedding => Script {
       offer: "Promise to conduct her wedding",
-      gossip: "promised to marry Maureen to a conger",
+      gossip: "promised to conduct the conger’s wedding",
       story: "You agree to marry Maureen to her conger at the ball, in a full tube-sponge miter. Pablo is booked to paint it.",
       host_says: "This is Derek. We’ve written our own vows. They’re four hours long.",
       onlooker_says: "Hold the blessing just so. I shall only need until dawn.",
@@ -127,7 +127,7 @@ pub fn script(deed: Deed) -> Script {
     }
     :declare_genius => Script {
       offer: "Declare him a genius",
-      gossip: "called Pablo a genius",
+      gossip: "saw genius in a drop cloth",
       story: "You swoon backward before a canvas and call it genius. It’s the drop cloth. The painting beside it was Shelley’s.",
       host_says: "I paint only drop cloths now. I have put you down for twelve.",
       onlooker_says: "You hung your coat on my self-portrait.",
