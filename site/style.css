@@ -16,14 +16,37 @@
 }
 
 html { background: var(--deep); }
-body { min-height: 100dvh; background: radial-gradient(90rem 40rem at 50% -10rem, #17667a, transparent); }
+
+body {
+  min-height: 100dvh;
+  background: radial-gradient(90rem 40rem at 50% -10rem, #17667a, transparent);
+}
+
 h1, h2, h3 { font-family: var(--font-heading); font-weight: 700; letter-spacing: 0; }
 
 /* Layout */
 
-.reef { max-width: 80rem; margin: 0 auto; padding: 0 1rem 1.5rem; background: none; color: var(--foam); }
+.reef {
+  max-width: 80rem;
+  margin: 0 auto;
+  padding: 0 1rem 1.5rem;
+  background: none;
+  color: var(--foam);
+}
+
 .paper { padding: 0.8rem 0.9rem; border-radius: 1rem; background: var(--paper); color: var(--ink); }
-.workbench { display: grid; grid-template-columns: minmax(0, 1fr) 23.5rem; grid-template-areas: "scene sidebar" "below sidebar"; grid-template-rows: auto 1fr; gap: 0.75rem; align-items: start; margin: 0; padding: 0; }
+
+.workbench {
+  display: grid;
+  grid-template-columns: minmax(0, 1fr) 23.5rem;
+  grid-template-areas: "scene sidebar" "below sidebar";
+  grid-template-rows: auto 1fr;
+  gap: 0.75rem;
+  align-items: start;
+  margin: 0;
+  padding: 0;
+}
+
 .scene { grid-area: scene; }
 .below { grid-area: below; }
 .sidebar { grid-area: sidebar; display: grid; gap: 0.75rem; }
@@ -32,7 +55,16 @@ h1, h2, h3 { font-family: var(--font-heading); font-weight: 700; letter-spacing:
 .outlook strong { color: var(--gold); }
 .goal { margin: 0.8rem 0 0; font-size: 0.85rem; }
 .subhead { margin: 0.2rem 0 0.6rem; font-size: 1.15rem; color: #fff; }
-.remarks { display: grid; grid-template-columns: repeat(auto-fill, minmax(18rem, 1fr)); gap: 0.6rem; margin: 0; padding: 0; list-style: none; }
+
+.remarks {
+  display: grid;
+  grid-template-columns: repeat(auto-fill, minmax(18rem, 1fr));
+  gap: 0.6rem;
+  margin: 0;
+  padding: 0;
+  list-style: none;
+}
+
 .remark { --portrait: 2.75rem; display: flex; gap: 0.7rem; margin: 0; }
 .said { margin: 0; font: italic 1.05rem/1.3 var(--font-heading); }
 .about { margin: 0.25rem 0 0; font-size: 0.8rem; color: var(--faded); }
@@ -40,10 +72,27 @@ h1, h2, h3 { font-family: var(--font-heading); font-weight: 700; letter-spacing:
 .story { padding: 1.2rem; font-size: 1rem; }
 .story h2 { margin: -0.5rem 0 0; font-size: 1.6rem; line-height: 1.15; }
 .story p { margin: 0; }
-dialog.notes { --background: var(--paper); --row-background: var(--paper); width: 60rem; max-width: calc(100vw - 1.5rem); background: var(--paper); color: var(--ink); }
+
+dialog.notes {
+  --background: var(--paper);
+  --row-background: var(--paper);
+  width: 60rem;
+  max-width: calc(100vw - 1.5rem);
+  background: var(--paper);
+  color: var(--ink);
+}
+
 dialog.notes h2 { font-size: 1.6rem; }
 dialog.notes .buttons { margin-top: 1rem; }
-.eyebrow { margin: 0; font: var(--eyebrow); letter-spacing: 0.08em; text-transform: uppercase; color: var(--faded); }
+
+.eyebrow {
+  margin: 0;
+  font: var(--eyebrow);
+  letter-spacing: 0.08em;
+  text-transform: uppercase;
+  color: var(--faded);
+}
+
 .buttons { display: flex; flex-wrap: wrap; justify-content: end; gap: 0.5rem; }
 [tabindex="-1"]:focus { outline: none; }
 
@@ -51,12 +100,28 @@ dialog.notes .buttons { margin-top: 1rem; }
 @media (max-width: 60rem) {
   .reef { max-width: 44rem; padding: 0 0.6rem 5.5rem; }
   .workbench { display: flex; flex-direction: column; align-items: stretch; }
-  .onward { position: fixed; inset: auto 0 0; z-index: 3; padding: 0.6rem 0.8rem; background: var(--paper); box-shadow: 0 -4px 16px #06202d66; }
+
+  .onward {
+    position: fixed;
+    inset: auto 0 0;
+    z-index: 3;
+    padding: 0.6rem 0.8rem;
+    background: var(--paper);
+    box-shadow: 0 -4px 16px #06202d66;
+  }
+
   .onward > :only-child { flex: 1; }
 }
 
 @media (max-width: 40rem) and (min-height: 36rem) {
-  .scene.mirror { position: sticky; top: 0; z-index: 2; margin: -0.3rem -0.6rem; padding: 0.3rem 0.6rem; background: var(--deep); }
+  .scene.mirror {
+    position: sticky;
+    top: 0;
+    z-index: 2;
+    margin: -0.3rem -0.6rem;
+    padding: 0.3rem 0.6rem;
+    background: var(--deep);
+  }
 }
 
 /* Drawings */
@@ -82,7 +147,15 @@ dialog.notes .buttons { margin-top: 1rem; }
 .ribbon { fill: var(--ink); }
 .ribbon-text { font: 700 18px var(--font-heading); fill: #fff; }
 
-.portrait { flex: none; width: var(--portrait, 2.5rem); height: var(--portrait, 2.5rem); border-radius: 50%; background: var(--tint, #c6e6e6); overflow: hidden; }
+.portrait {
+  flex: none;
+  width: var(--portrait, 2.5rem);
+  height: var(--portrait, 2.5rem);
+  border-radius: 50%;
+  background: var(--tint, #c6e6e6);
+  overflow: hidden;
+}
+
 .tint-admiral { --tint: #ffcfc4; }
 .tint-duchess { --tint: #e2d2fb; }
 .tint-bishop { --tint: #ffeaa6; }
@@ -106,7 +179,11 @@ dialog.notes .buttons { margin-top: 1rem; }
   .eye { animation: blink 5s infinite; }
 }
 
-@keyframes plop { from { transform: translateY(-26px) scale(0.7); opacity: 0; } 70% { transform: scale(1.08, 0.94); } }
+@keyframes plop {
+  from { transform: translateY(-26px) scale(0.7); opacity: 0; }
+  70% { transform: scale(1.08, 0.94); }
+}
+
 @keyframes come-loose { from { transform: none; } }
 @keyframes wave { from { rotate: -3deg; } to { rotate: 6deg; } }
 @keyframes blink { 0%, 95%, 100% { scale: 1; } 97.5% { scale: 1 0.1; } }

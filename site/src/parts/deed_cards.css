@@ -17,15 +17,60 @@
   transition: transform 0.12s, box-shadow 0.12s;
 }
 
-.deed:enabled:hover { transform: translateY(-3px); box-shadow: 0 0 0 3px var(--gold), 0 8px 0 #06202d; }
-.deed:focus-visible { outline: 3px solid var(--gold); outline-offset: 2px; }
-.deed:disabled { --faded: #c3dadd; --liked: #ffa8c5; --disliked: #b9c6f2; opacity: 1; background: #ffffff14; color: var(--foam); box-shadow: none; }
+.deed:enabled:hover {
+  transform: translateY(-3px);
+  box-shadow: 0 0 0 3px var(--gold), 0 8px 0 #06202d;
+}
 
-.for { --portrait: 1.6rem; display: flex; align-items: center; gap: 0.35rem; min-height: 2.1rem; padding: 0 0.55rem; background: var(--tint); font-size: 0.76rem; font-weight: 700; }
+.deed:focus-visible { outline: 3px solid var(--gold); outline-offset: 2px; }
+
+.deed:disabled {
+  --faded: #c3dadd;
+  --liked: #ffa8c5;
+  --disliked: #b9c6f2;
+  opacity: 1;
+  background: #ffffff14;
+  color: var(--foam);
+  box-shadow: none;
+}
+
+.for {
+  --portrait: 1.6rem;
+  display: flex;
+  align-items: center;
+  gap: 0.35rem;
+  min-height: 2.1rem;
+  padding: 0 0.55rem;
+  background: var(--tint);
+  font-size: 0.76rem;
+  font-weight: 700;
+}
+
 .deed:disabled .for { background: #00000026; }
-.offer { min-height: 3rem; padding: 0.45rem 0.55rem 0.2rem; font: 700 1rem/1.15 var(--font-heading); }
-.terms { display: grid; gap: 0.15rem; padding: 0 0.55rem 0.6rem; font-size: 0.78rem; line-height: 1.3; }
+
+.offer {
+  min-height: 3rem;
+  padding: 0.45rem 0.55rem 0.2rem;
+  font: 700 1rem/1.15 var(--font-heading);
+}
+
+.terms {
+  display: grid;
+  gap: 0.15rem;
+  padding: 0 0.55rem 0.6rem;
+  font-size: 0.78rem;
+  line-height: 1.3;
+}
+
 .payee { color: var(--faded); }
 .yours { font-weight: 700; color: var(--ink); }
 .small-print { margin-top: 0.2rem; font-style: italic; color: var(--faded); }
-mark { display: table; padding: 0 0.3rem; border-radius: 0.3rem; background: var(--gold); color: var(--ink); font-size: 0.7rem; }
+
+mark {
+  display: table;
+  padding: 0 0.3rem;
+  border-radius: 0.3rem;
+  background: var(--gold);
+  color: var(--ink);
+  font-size: 0.7rem;
+}

@@ -1,4 +1,14 @@
-.basics { display: grid; grid-template-columns: repeat(auto-fit, minmax(12rem, 1fr)); gap: 0.75rem 1.75rem; width: 100%; margin: 0.3rem 0 0; padding: 0; list-style: none; counter-reset: step; }
+.basics {
+  display: grid;
+  grid-template-columns: repeat(auto-fit, minmax(12rem, 1fr));
+  gap: 0.75rem 1.75rem;
+  width: 100%;
+  margin: 0.3rem 0 0;
+  padding: 0;
+  list-style: none;
+  counter-reset: step;
+}
+
 .basics li { margin: 0; font-size: 0.95rem; line-height: 1.4; counter-increment: step; }
 .basics b { display: block; margin-bottom: 0.15rem; font: 700 1.2rem var(--font-heading); }
 .basics b::before { content: counter(step) ". "; }

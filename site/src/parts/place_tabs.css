@@ -1,4 +1,13 @@
-.places { display: grid; grid-template-columns: repeat(6, 1fr); gap: 0.5rem; margin: 0 0 0.75rem; padding: 0; border: 0; box-shadow: none; overflow: visible; }
+.places {
+  display: grid;
+  grid-template-columns: repeat(6, 1fr);
+  gap: 0.5rem;
+  margin: 0 0 0.75rem;
+  padding: 0;
+  border: 0;
+  box-shadow: none;
+  overflow: visible;
+}
 
 .places :global([role=tab]) {
   --faded: #c3dadd;
@@ -22,11 +31,40 @@
 }
 
 .places :global([role=tab]:hover) { background: #ffffff33; }
-.places :global([role=tab][aria-selected=true]) { --faded: inherit; --liked: inherit; --disliked: inherit; background: var(--paper); color: var(--ink); }
+
+.places :global([role=tab][aria-selected=true]) {
+  --faded: inherit;
+  --liked: inherit;
+  --disliked: inherit;
+  background: var(--paper);
+  color: var(--ink);
+}
+
 .place-name { display: block; font: 700 1rem/1.2 var(--font-heading); }
 .standing { display: block; font-size: 0.8rem; line-height: 1.2; }
-.vote { position: absolute; bottom: 0.2rem; left: 2.1rem; width: 1.15rem; height: 1.15rem; padding: 0.15rem; border-radius: 50%; background: #1d7a4c; color: #fff; stroke-width: 4; }
-.expected { --portrait: 1.75rem; position: absolute; top: -0.35rem; right: -0.2rem; display: grid; border-radius: 50%; box-shadow: 0 0 0 2px var(--gold); }
+
+.vote {
+  position: absolute;
+  bottom: 0.2rem;
+  left: 2.1rem;
+  width: 1.15rem;
+  height: 1.15rem;
+  padding: 0.15rem;
+  border-radius: 50%;
+  background: #1d7a4c;
+  color: #fff;
+  stroke-width: 4;
+}
+
+.expected {
+  --portrait: 1.75rem;
+  position: absolute;
+  top: -0.35rem;
+  right: -0.2rem;
+  display: grid;
+  border-radius: 50%;
+  box-shadow: 0 0 0 2px var(--gold);
+}
 
 @media (max-width: 60rem) {
   .places { --portrait: 2rem; grid-template-columns: repeat(3, 1fr); gap: 0.4rem; }

@@ -1,4 +1,12 @@
-.top-bar { display: flex; flex-wrap: wrap; align-items: center; justify-content: space-between; gap: 0.3rem 1rem; padding: 0.7rem 0; }
+.top-bar {
+  display: flex;
+  flex-wrap: wrap;
+  align-items: center;
+  justify-content: space-between;
+  gap: 0.3rem 1rem;
+  padding: 0.7rem 0;
+}
+
 h1 { margin: 0; font-size: 1.55rem; font-style: italic; color: #fff; }
 .tools { display: flex; }
 .tools button { padding-inline: 0.6rem; color: var(--foam); }
@@ -7,15 +15,37 @@ h1 { margin: 0; font-size: 1.55rem; font-style: italic; color: #fff; }
 
 .progress { display: flex; align-items: center; gap: 0.8rem; }
 .tide-count { font: 700 1rem var(--font-heading); }
-.tides { --portrait: 1.9rem; display: flex; align-items: center; gap: 0.5rem; margin: 0; padding: 0; list-style: none; }
+
+.tides {
+  --portrait: 1.9rem;
+  display: flex;
+  align-items: center;
+  gap: 0.5rem;
+  margin: 0;
+  padding: 0;
+  list-style: none;
+}
+
 .tides li { display: grid; margin: 0; border-radius: 1rem; }
 .tides li:has(~ [aria-current=step]) { opacity: 0.35; filter: grayscale(1); }
 .tides [aria-current=step] { box-shadow: 0 0 0 2px var(--deep), 0 0 0 5px var(--gold); }
-.ball { padding: 0.25rem 0.7rem; background: #ffffff26; font: 700 0.95rem var(--font-heading); color: var(--gold); }
+
+.ball {
+  padding: 0.25rem 0.7rem;
+  background: #ffffff26;
+  font: 700 0.95rem var(--font-heading);
+  color: var(--gold);
+}
 
 /* The buttons keep their words for screen readers. */
 @media (max-width: 68rem) {
-  .tools span { position: absolute; width: 1px; height: 1px; overflow: hidden; clip-path: inset(50%); }
+  .tools span {
+    position: absolute;
+    width: 1px;
+    height: 1px;
+    overflow: hidden;
+    clip-path: inset(50%);
+  }
 }
 
 @media (max-width: 40rem) {

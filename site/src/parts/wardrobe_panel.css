@@ -1,6 +1,15 @@
 .wardrobe { display: grid; gap: 0.35rem; }
 fieldset { display: block; min-width: 0; margin: 0; padding: 0; border: 0; }
-legend { margin: 0 0 0.2rem; padding: 0; font: var(--eyebrow); letter-spacing: 0.08em; text-transform: uppercase; color: var(--faded); }
+
+legend {
+  margin: 0 0 0.2rem;
+  padding: 0;
+  font: var(--eyebrow);
+  letter-spacing: 0.08em;
+  text-transform: uppercase;
+  color: var(--faded);
+}
+
 .rack { display: grid; grid-template-columns: repeat(6, 1fr); gap: 0.3rem; }
 
 .tile {
@@ -22,7 +31,17 @@ legend { margin: 0 0 0.2rem; padding: 0; font: var(--eyebrow); letter-spacing: 0
 .tile:has(:focus-visible) { outline: 3px solid var(--primary); outline-offset: 1px; }
 
 /* The radio button covers its tile, unseen, so that it takes the clicks and the keys. */
-input { position: absolute; inset: 0; z-index: 1; width: 100%; height: 100%; margin: 0; opacity: 0; cursor: pointer; }
+input {
+  position: absolute;
+  inset: 0;
+  z-index: 1;
+  width: 100%;
+  height: 100%;
+  margin: 0;
+  opacity: 0;
+  cursor: pointer;
+}
+
 input:disabled { cursor: help; }
 
 .locked { background: var(--shaded); }

@@ -1,4 +1,10 @@
-.fate { padding: 0.7rem 0.8rem; border-radius: 0.7rem; background: #dcefec; font: italic 1.12rem/1.35 var(--font-heading); }
+.fate {
+  padding: 0.7rem 0.8rem;
+  border-radius: 0.7rem;
+  background: #dcefec;
+  font: italic 1.12rem/1.35 var(--font-heading);
+}
+
 .owed { font-weight: 700; }
 .feeling path { fill: #ffd3e2; stroke: var(--ink); stroke-width: 4; }
 .cross path { fill: #c9cde8; }

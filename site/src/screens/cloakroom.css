@@ -1,8 +1,28 @@
 .voters { display: grid; grid-template-columns: repeat(3, 1fr); gap: 0.6rem; }
 .voter { padding: 0.55rem 0.6rem; }
 .won { box-shadow: inset 0 0 0 4px var(--gold); }
-h3 { --portrait: 2rem; display: flex; align-items: center; gap: 0.5rem; margin: 0; font-size: 1.1rem; }
-.ballot { display: flex; align-items: center; gap: 0.15rem; margin-inline-start: auto; padding: 0.15rem 0.5rem; border-radius: 1rem; background: #1d7a4c; color: #fff; font: 700 0.75rem var(--font-sans); }
+
+h3 {
+  --portrait: 2rem;
+  display: flex;
+  align-items: center;
+  gap: 0.5rem;
+  margin: 0;
+  font-size: 1.1rem;
+}
+
+.ballot {
+  display: flex;
+  align-items: center;
+  gap: 0.15rem;
+  margin-inline-start: auto;
+  padding: 0.15rem 0.5rem;
+  border-radius: 1rem;
+  background: #1d7a4c;
+  color: #fff;
+  font: 700 0.75rem var(--font-sans);
+}
+
 .by-sense { padding: 0.2rem 0 0.4rem; }
 .by-sense :global([role=tablist]) { justify-content: center; margin: 0 0 0.4rem; }
 .by-sense :global([role=tabpanel]) { margin: 0; padding-block: 0; }
