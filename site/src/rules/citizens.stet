@@ -74,11 +74,17 @@ pub fn Neighbor.recognize(self, outfit: Outfit) -> Identity {
     }
   }
 
+  claim every other: Identity {
+    if @knows(other) and Int(other) < Int(result) {
+      unlikeness(@sense, outfit, result) < unlikeness(@sense, outfit, other)
+    }
+  }
+
   @closest_to(outfit.position(@sense))
 }
 
 // How unlike someone an outfit seems to one sense. This is worked out afresh from the tables, so
-// that the claim above doesn't share a mistake with the code's own sums.
+// that the claims above don't share a mistake with the code's own sums.
 spec fn unlikeness(sense: Sense, outfit: Outfit, identity: Identity) -> Int {
   head = pull(sense, outfit.head)
   back = pull(sense, outfit.back)
