@@ -1,5 +1,5 @@
 import ./deeds { Deed }
-import ./plays { bare, five_chores, perfect_ball_outfit, perfect_moves, play }
+import ./plays { bare, chores_and_a_promise, five_chores, perfect_ball_outfit, perfect_moves, play }
 
 fn your_hearts(season: Season) -> List<Int> { Neighbor.all.map(it => hearts(season, :you, it)) }
 
@@ -27,6 +27,21 @@ test "four votes get an invitation, and three don't" {
   found_out = rehearse(play(perfect_moves), Outfit { head: :tube_sponge })
   expect your_hearts(found_out) == [2, 0, 0, 2, 0, 2]
   expect ending(found_out) == :turned_away
+}
+
+test "five votes get an invitation, but not the place of honor" {
+  season = rehearse(play(perfect_moves), Outfit { head: :fire_sponge, back: :staghorn })
+  expect your_hearts(season) == [2, 2, 0, 2, 2, 2]
+  expect ending(season) == :invited
+}
+
+test "a promise can be broken to an onlooker who knew all along that it was the crab" {
+  // Otto takes the hat for the Admiral, but Maureen goes by smell.
+  season = chores_and_a_promise(Outfit { head: :fire_sponge })
+  expect hearts(season, :you, :maureen) == 2
+  expect hearts(rehearse(season, Outfit { back: :staghorn }), :you, :maureen) == 2
+  expect hearts(rehearse(season, bare), :you, :maureen) == -2
+  expect hearts(rehearse(season, bare), :admiral, :otto) == 2
 }
 
 test "a promise counts against the crab who owns up to it without the piece" {

@@ -26,14 +26,19 @@ pub fn recall(season: Season, at: Size, witness: Neighbor) -> Memory {
   claim result.witness == witness and result.taken_for == perceived
   claim result.deed == season.visits[at].deed and result.tide == season.visits[at].tide
 
-  // A deed stays with whoever was perceived, until this very witness sees evidence.
-  claim result.credited_to()
-    == if has_seen_through(season, at, witness, perceived) { :you } else { perceived }
+  claim result.credited_to() == credit(season, at, witness)
 
   visit = season.visits[at]
   taken_for = witness.recognize(visit.outfit)
   evidence = first_evidence(season, at, witness, taken_for)
   Memory { tide: visit.tide, witness, deed: visit.deed, taken_for, evidence }
+}
+
+// The rule for credit. A deed stays with whoever was perceived, until this very witness sees
+// evidence.
+pub spec fn credit(season: Season, at: Int, witness: Neighbor) -> Identity {
+  perceived = witness.recognize(season.visits[at].outfit)
+  if has_seen_through(season, at, witness, perceived) { :you } else { perceived }
 }
 
 // All the originals are at the ball, so whoever takes the crab for one there sees two of them.

@@ -21,6 +21,17 @@ pub fn five_chores() -> Season {
   ])
 }
 
+// The last visit is the promise to escort the mail, which Otto hosts and Maureen looks on at.
+pub fn chores_and_a_promise(outfit: Outfit) -> Season {
+  play([
+    (bare, :sweep_crumbs),
+    (bare, :rinse_brushes),
+    (bare, :turn_pages),
+    (bare, :roll_bandages),
+    (outfit, :escort_mail),
+  ])
+}
+
 pub const perfect_moves: List<(Outfit, Deed)> = [
   (Outfit { head: :fire_sponge, back: :violet_frill, claws: :vent_stones }, :order_queue),
   (Outfit { head: :fire_sponge, back: :kelp_cloak, claws: :sea_mint }, :lend_bells),
