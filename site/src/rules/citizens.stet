@@ -14,6 +14,9 @@ pub table Identity | label: Str    | color: Point  | outline: Point | smell: Poi
 
 pub const celebrities: List<Identity> = [:admiral, :duchess, :bishop, :diva, :taxman]
 
+// The claims about ties go by the table's order, and the arrivals at the ball by this list's.
+claim Identity.all[..] == celebrities + [:you]
+
 pub fn Identity.position(self, sense: Sense) -> Point {
   match sense {
     :color => @color
@@ -35,6 +38,10 @@ pub table Neighbor | label: Str | sense: Sense | has_met: (Identity, Identity, I
 pub fn Neighbor.knows(self, identity: Identity) -> Bool {
   (first, second, third) = @has_met
   identity == first or identity == second or identity == third or identity == :you
+}
+
+claim every neighbor: Neighbor {
+  neighbor.knows(:you) and celebrities.count(it => neighbor.knows(it)) == 3
 }
 
 pub fn Neighbor.acquaintances(self) -> List<Identity> {

@@ -14,7 +14,11 @@ pub table Place | label: Str    | host: Neighbor | onlooker: Neighbor {
 
 claim every place: Place { place.host.sense != place.onlooker.sense }
 
-pub fn Place.has(self, neighbor: Neighbor) -> Bool { neighbor == @host or neighbor == @onlooker }
+pub fn Place.has(self, neighbor: Neighbor) -> Bool {
+  claim result == @witnesses().has(neighbor)
+
+  neighbor == @host or neighbor == @onlooker
+}
 
 pub fn Place.witnesses(self) -> List<Neighbor> { [@host, @onlooker] }
 

@@ -6,6 +6,8 @@ import ./wardrobe { Outfit, Piece, Slot }
 
 pub const tide_count = 5
 
+claim tide_count == 5 and Tide.all.size == 5
+
 pub type Season { pub readonly visits: List<Visit>, pub readonly ball_outfit: Outfit? }
   claim @visits.size <= tide_count
   claim every i, visit in @visits { Int(visit.tide) == i and visit.is_allowed() }
@@ -20,20 +22,45 @@ pub type Season { pub readonly visits: List<Visit>, pub readonly ball_outfit: Ou
 
 pub type Refusal = wrong_time | not_owned | not_allowed | already_done
 
-pub fn Season.new() -> Season { Season { visits: [], ball_outfit: none } }
+pub fn Season.new() -> Season {
+  claim result.visits.is_empty()
+
+  Season { visits: [], ball_outfit: none }
+}
 
 // The tide of the next visit, or none once it's time for the ball.
-pub fn Season.tide(self) -> Tide? { Tide.all.get(@visits.size) }
+pub fn Season.tide(self) -> Tide? {
+  claim if result is some(tide) { Int(tide) == @visits.size } else { @visits.size == tide_count }
 
-pub fn Season.has_done(self, deed: Deed) -> Bool { @visits.any(visit => visit.deed == deed) }
+  Tide.all.get(@visits.size)
+}
 
-pub fn Season.owns(self, piece: Piece) -> Bool { is_owned(@visits, piece) }
+pub fn Season.has_done(self, deed: Deed) -> Bool {
+  claim result == any visit in @visits { visit.deed == deed }
+
+  @visits.any(visit => visit.deed == deed)
+}
+
+pub fn Season.owns(self, piece: Piece) -> Bool {
+  claim result == has_come_by(@visits, piece)
+
+  is_owned(@visits, piece)
+}
+
+// The rule for owning a piece, kept apart from the code so that the two can't share a slip.
+spec fn has_come_by(visits: [Visit], piece: Piece) -> Bool {
+  piece.is_starter or any visit in visits { visit.deed.kind is :blunder(loot) and loot == piece }
+}
 
 fn is_owned(visits: [Visit], piece: Piece) -> Bool {
   piece.is_starter or visits.any(visit => visit.deed.kind == :blunder(piece))
 }
 
 fn can_dress(visits: [Visit], outfit: Outfit) -> Bool {
+  claim result == every slot: Slot {
+    if outfit.at(slot) is some(piece) { has_come_by(visits, piece) }
+  }
+
   can_wear(visits, outfit.head) and can_wear(visits, outfit.back) and can_wear(visits, outfit.claws)
 }
 
@@ -43,6 +70,9 @@ fn can_wear(visits: [Visit], worn: Piece?) -> Bool { is_owned(visits, worn else 
 pub fn Season.wearable(self, outfit: Outfit) -> Outfit {
   claim can_dress(@visits, result)
   claim if can_dress(@visits, outfit) { result == outfit }
+  claim every slot: Slot {
+    result.at(slot) == if outfit.at(slot) is some(piece) and @owns(piece) { piece } else { none }
+  }
 
   Outfit {
     head: if can_wear(@visits, outfit.head) { outfit.head } else { none },
@@ -57,6 +87,7 @@ pub fn Season.visit(edit self, outfit: Outfit, deed: Deed) {
   claim succeeds
     == (has_time and is_welcome and can_dress(old @visits, outfit) and not old @has_done(deed))
   claim if fails { identical(self, old self) }
+  claim @ball_outfit == old @ball_outfit
   claim if succeeds {
     @visits == old @visits + [Visit { tide: Tide.all[old @visits.size], outfit, deed }]
   }
@@ -86,6 +117,11 @@ pub fn Season.turn_back(edit self) {
   claim if old @ball_outfit is not none { @visits == old @visits }
 
   if @ball_outfit is none { @visits.pop() } else { @ball_outfit = none }
+}
+
+// However the player has chosen, there's a deed left to do on every tide, in any outfit.
+pub proof fn no_dead_end(season: Season) {
+  claim any deed: Deed { deed.needs is none and not season.has_done(deed) }
 }
 
 pub data Choices { visits: List<Visit>, ball_outfit: Outfit? }

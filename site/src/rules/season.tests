@@ -28,3 +28,9 @@ test "the ball comes after exactly five visits, and only once" {
   season.turn_back()
   expect season.enter_ball(bare) fails :wrong_time
 }
+
+test "a piece that was never come by can't be worn to the ball" {
+  var season = five_chores()
+  expect season.enter_ball(Outfit { head: :urchin }) fails :not_owned
+  expect season.ball_outfit is none
+}

@@ -19,12 +19,18 @@ pub data Visit { tide: Tide, outfit: Outfit, deed: Deed }
 pub type Evidence = slip(tide: Tide, piece: Piece) | double(tide: Tide) | double_at_ball
 
 pub fn Visit.is_allowed(self) -> Bool {
+  claim result == (@deed.needs is none or @deed.needs == @deed.place.host.recognize(@outfit))
+
   needed = @deed.needs else return true
   @deed.place.host.recognize(@outfit) == needed
 }
 
 // The slot whose piece comes loose during the deed. A bare slot has nothing to lose.
 pub fn Visit.loose_slot(self) -> Slot? {
+  claim every slot: Slot {
+    (result == slot) == (@deed.shakes == slot and @outfit.at(slot) is not none)
+  }
+
   slot = try @deed.shakes
   if @outfit.at(slot) is none { none } else { slot }
 }

@@ -26,6 +26,19 @@ test "a piece that comes loose is evidence only to those for whom it made the di
   expect visit.evidence_for(:polly) == some(:slip(:second, :tube_sponge))
 }
 
+test "nothing comes loose from a bare slot" {
+  visit = Visit {
+    tide: :second,
+    outfit: Outfit { head: :fire_sponge, claws: :vent_stones },
+    deed: :stop_brawl,
+  }
+
+  expect visit.loose_slot() == some(:claws)
+
+  bare_clawed = Visit { ..visit, outfit: visit.outfit.without(:claws) }
+  expect bare_clawed.loose_slot() is none and bare_clawed.evidence_for(:pablo) is none
+}
+
 test "every piece that the crab doesn't start with comes from exactly one blunder" {
   piece = each(Piece.all)
   expect Deed.all.count(deed => deed.kind == :blunder(piece))

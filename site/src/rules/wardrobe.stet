@@ -43,7 +43,13 @@ fn fits(worn: Piece?, slot: Slot) -> Bool {
   piece.slot == slot
 }
 
+// The claims on dressing all look at an outfit through this, so it has one of its own.
 pub fn Outfit.at(self, slot: Slot) -> Piece? {
+  claim every piece: Piece {
+    (result == piece)
+      == (piece.slot == slot and (@head == piece or @back == piece or @claws == piece))
+  }
+
   match slot {
     :head => @head
     :back => @back
