@@ -2,7 +2,7 @@
 import ./citizens { Identity, Neighbor }
 import ./deeds { Deed }
 import ./season { Season }
-import ./visits { Evidence, Tide, reveals }
+import ./visits { Evidence, Tide, reason, reveals }
 
 // What one neighbor remembers of one deed. `evidence` is the first that it has seen, since then,
 // that the celebrity it took the crab for was a disguise.
@@ -27,6 +27,10 @@ pub fn recall(season: Season, at: Size, witness: Neighbor) -> Memory {
   claim result.deed == season.visits[at].deed and result.tide == season.visits[at].tide
 
   claim result.credited_to() == credit(season, at, witness)
+  claim (result.evidence is not none) == has_seen_through(season, at, witness, perceived)
+  claim if result.evidence is some(evidence) {
+    is_first_seen(season, at, witness, perceived, evidence)
+  }
 
   visit = season.visits[at]
   taken_for = witness.recognize(visit.outfit)
@@ -53,8 +57,30 @@ spec fn has_seen_through(
   celebrity != :you and (on_a_visit or at_the_ball)
 }
 
+// The evidence is that of the first visit to give the disguise away, or of the ball if none did.
+spec fn is_first_seen(
+  season: Season,
+  from: Int,
+  witness: Neighbor,
+  celebrity: Identity,
+  evidence: Evidence,
+) -> Bool {
+  until = match evidence {
+    :slip(tide, _) | :double(tide) => Int(tide)
+    :double_at_ball => season.visits.size
+  }
+
+  is_first = every i in from..until { not reveals(season.visits[i], witness, celebrity) }
+  is_seen = evidence is :double_at_ball
+    or (from <= until < season.visits.size
+      and reveals(season.visits[until], witness, celebrity)
+      and evidence == reason(season.visits[until], witness))
+  is_seen and is_first
+}
+
 fn first_evidence(season: Season, from: Size, witness: Neighbor, seeming: Identity) -> Evidence? {
   claim (result is not none) == has_seen_through(season, from, witness, seeming)
+  claim if result is some(evidence) { is_first_seen(season, from, witness, seeming, evidence) }
 
   if seeming == :you { return none }
   for at in from..season.visits.size {
@@ -98,4 +124,31 @@ pub proof fn no_rewriting_history(earlier: Season, later: Season, at: Size, witn
 
   // Word doesn't travel, so a neighbor who wasn't there learns nothing.
   claim if later.ball_outfit is none and not latest.deed.place.has(witness) { now == was }
+
+  // Evidence moves all that the witness credited to that celebrity, and nothing else.
+  claim if later.ball_outfit is none {
+    now == if reveals(latest, witness, was) { :you } else { was }
+  }
+}
+
+// What the entrance to the ball does to a memory.
+pub proof fn entrance_moves_only_doubles(
+  earlier: Season,
+  later: Season,
+  at: Size,
+  witness: Neighbor,
+) {
+  require earlier.ball_outfit is none
+    and later.visits == earlier.visits
+    and at < earlier.visits.size
+
+  spec was = recall(earlier, at, witness).credited_to()
+  spec now = recall(later, at, witness)
+  spec sees_two =
+    was != :you and later.ball_outfit is some(outfit) and witness.recognize(outfit) == was
+
+  claim now.credited_to() == if sees_two { :you } else { was }
+
+  // The ball is named as the reason for just those deeds that it moved.
+  claim (now.evidence is some(:double_at_ball)) == sees_two
 }

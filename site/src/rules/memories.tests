@@ -1,3 +1,4 @@
+import ./ball { rehearse }
 import ./plays { bare, play }
 import ./wardrobe { Outfit }
 
@@ -27,6 +28,19 @@ test "evidence moves the earlier deeds of that disguise, and of no other" {
 test "evidence doesn't reach forward to later deeds" {
   season = play([(mixed, :order_queue), (mixed, :climb_cake)])
   expect credits(season, :polly) == [Identity.you, :admiral]
+}
+
+test "a deed keeps the first evidence that moved it, when the disguise is seen through again" {
+  season = play([
+    (mixed, :order_queue),
+    (bare, :lick_stamps),
+    (mixed, :climb_cake),
+    (bare, :wash_glasses),
+    (bare, :turn_pages),
+  ])
+  at_the_ball = rehearse(season, mixed)
+  expect recall(at_the_ball, 0, :polly).evidence is some(:double(:first))
+  expect recall(at_the_ball, 2, :polly).evidence is some(:double_at_ball)
 }
 
 test "at the ball, only those who see double change their minds" {

@@ -39,6 +39,7 @@ pub fn Visit.loose_slot(self) -> Slot? {
 // disguise.
 pub fn Visit.evidence_for(self, neighbor: Neighbor) -> Evidence? {
   claim (result is not none) == reveals(self, neighbor, neighbor.recognize(@outfit))
+  claim if result is some(evidence) { evidence == reason(self, neighbor) }
 
   seeming = neighbor.recognize(@outfit)
   if not @deed.place.has(neighbor) or seeming == :you { return none }
@@ -59,4 +60,15 @@ pub spec fn reveals(visit: Visit, neighbor: Neighbor, celebrity: Identity) -> Bo
     visit.deed.shakes is some(slot) and neighbor.recognize(visit.outfit.without(slot)) != celebrity
   sees_two = visit.tide.calls_at == place and visit.tide.caller == celebrity
   is_there and is_fooled and (sees_change or sees_two)
+}
+
+// What to name as the evidence on a visit that has some. A piece comes loose before the original
+// walks in, so if the neighbor sees both, it's the piece.
+pub spec fn reason(visit: Visit, neighbor: Neighbor) -> Evidence {
+  if visit.deed.shakes is some(slot) and visit.outfit.at(slot) is some(piece)
+    and neighbor.recognize(visit.outfit.without(slot)) != neighbor.recognize(visit.outfit) {
+    return :slip(visit.tide, piece)
+  }
+
+  :double(visit.tide)
 }
