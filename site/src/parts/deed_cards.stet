@@ -3,6 +3,7 @@ import ../art/cast { IdentityPortrait }
 import ../game
 import ../rules/citizens { Neighbor }
 import ../rules/deeds { Deed, Place }
+import ../rules/impressions { impression }
 import ../rules/visits { Tide, Visit }
 import ../words/names { caption }
 import ../words/script { script }
@@ -42,17 +43,16 @@ view Card(visit: Visit) {
 }
 
 view Forecast(visit: Visit, witness: Neighbor, is_open: Bool) {
-  live taken_for = witness.recognize(visit.outfit)
-  live is_found_out = visit.evidence_for(witness) is not none
-  live is_yours = @taken_for == :you or @is_found_out
+  live memory = impression(visit, witness)
+  live payee = @memory.credited_to()
 
   <span class="forecast">
     "{witness.label} "
     <Hearts count={visit.deed.hearts_from(witness)}/>
     if is_open {
-      <span class="payee" class.yours={@is_yours}>
-        " to {if @is_yours { "you" } else { caption(@taken_for) }}"
-        if @is_found_out { <mark>" Found out!"</mark> }
+      <span class="payee" class.yours={@payee == :you}>
+        " to {if @payee == :you { "you" } else { caption(@payee) }}"
+        if @memory.evidence is not none { <mark>" Found out!"</mark> }
       </span>
     }
   </span>

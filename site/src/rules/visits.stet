@@ -65,8 +65,9 @@ pub spec fn reveals(visit: Visit, neighbor: Neighbor, celebrity: Identity) -> Bo
 // What to name as the evidence on a visit that has some. A piece comes loose before the original
 // walks in, so if the neighbor sees both, it's the piece.
 pub spec fn reason(visit: Visit, neighbor: Neighbor) -> Evidence {
-  if visit.deed.shakes is some(slot) and visit.outfit.at(slot) is some(piece)
-    and neighbor.recognize(visit.outfit.without(slot)) != neighbor.recognize(visit.outfit) {
+  if visit.deed.shakes is some(slot)
+      and visit.outfit.at(slot) is some(piece)
+      and neighbor.recognize(visit.outfit.without(slot)) != neighbor.recognize(visit.outfit) {
     return :slip(visit.tide, piece)
   }
 

@@ -6,7 +6,7 @@ import ../game
 import ../parts/heart_count { Hearts }
 import ../parts/stage { Aftermath }
 import ../rules/citizens { Identity, Neighbor }
-import ../rules/memories { memories }
+import ../rules/impressions { impression, news }
 import ../rules/visits { Evidence, Visit }
 import ../words/greetings { greeting }
 import ../words/names { capitalized }
@@ -66,25 +66,18 @@ view Keepsake(visit: Visit) {
 }
 
 view Impression(visit: Visit, witness: Neighbor) {
-  live taken_for = witness.recognize(visit.outfit)
-  live evidence = visit.evidence_for(witness)
-
-  // Evidence moves earlier deeds along with this one.
-  live affected = memories(game.season).filter(it => {
-    is_moved = @evidence is not none and it.evidence == @evidence
-    it.witness == witness and (it.tide == visit.tide or is_moved)
-  })
+  live fresh = impression(visit, witness)
 
   <section
     class="paper impression"
-    class.undeceived={@evidence is not none}
+    class.undeceived={@fresh.evidence is not none}
     aria-label={witness.label}
   >
     <NeighborPortrait neighbor={witness}/>
     <div>
-      <h3>{conclusion(witness, @taken_for, @evidence)}</h3>
+      <h3>{conclusion(witness, @fresh.taken_for, @fresh.evidence)}</h3>
       <ul>
-        for memory in @affected key memory.deed {
+        for memory in news(game.season, visit, witness) key memory.deed {
           <li>
             "{capitalized(memory.credited_to().label)} {script(memory.deed).gossip}. "
             <Hearts count={memory.deed.hearts_from(witness)}/>

@@ -38,3 +38,11 @@ test "a slipped hat brings home an earlier blunder in the same disguise" {
     "You blessed the sourdough. −1",
   ]
 }
+
+test "a neighbor who finds the crab out again doesn't list what had already moved" {
+  tab = open_game()
+  visit(tab, "Bakery", admiral_and_diva, "Order the queue into line")
+  tab.click("Next tide")
+  visit(tab, "Bakery", ["Tube sponge"], "Bless the sourdough")
+  expect tab.texts(css("[aria-label=Polly] li")) == ["You blessed the sourdough. +2"]
+}

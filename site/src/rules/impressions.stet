@@ -1,0 +1,68 @@
+// What one visit does to a witness's mind. A deed's card tells this beforehand, and the story of
+// the visit tells it afterward.
+import ./citizens { Neighbor }
+import ./memories { Memory, credit, memories, recall }
+import ./season { Season }
+import ./visits { Visit }
+
+// What the witness believes of a visit as the crab leaves it.
+pub fn impression(visit: Visit, witness: Neighbor) -> Memory {
+  taken_for = witness.recognize(visit.outfit)
+  evidence = visit.evidence_for(witness)
+  Memory { tide: visit.tide, witness, deed: visit.deed, taken_for, evidence }
+}
+
+// A card tells the truth: once its visit is made, the witness remembers just what it said.
+pub proof fn impressions_come_true(season: Season, witness: Neighbor) {
+  require season.ball_outfit is none and season.visits.size > 0
+
+  spec latest = season.visits.size - 1
+  claim impression(season.visits[latest], witness) == recall(season, latest, witness)
+}
+
+// The witness's memory of the visit, after those of any earlier deeds that its evidence moved.
+pub fn news(season: Season, visit: Visit, witness: Neighbor) -> List<Memory> {
+  memories(season).filter(it => it.witness == witness and is_news(it, visit))
+}
+
+fn is_news(memory: Memory, visit: Visit) -> Bool {
+  evidence = visit.evidence_for(memory.witness)
+  memory.tide == visit.tide or (evidence is not none and memory.evidence == evidence)
+}
+
+// The story lists the new deed and each one that has just changed hands. It lists no other, so
+// nothing is reported to have moved twice.
+pub proof fn news_is_what_changed(earlier: Season, later: Season, witness: Neighbor) {
+  require is_next(earlier, later)
+
+  spec latest = later.visits[earlier.visits.size]
+  claim news(later, latest, witness)
+    == memories(later).filter(it => it.witness == witness and is_changed(earlier, it))
+
+  prove every i, memory in memories(later) {
+    is_news(memory, latest) == is_changed(earlier, memory)
+  } by {
+    place = later.visits[i / 2].deed.place
+    prove memory == recall(later, i / 2, if i % 2 == 0 { place.host } else { place.onlooker })
+    one_memory_is_news(earlier, later, i / 2, memory.witness)
+  }
+}
+
+proof fn one_memory_is_news(earlier: Season, later: Season, at: Int, witness: Neighbor) {
+  require is_next(earlier, later) and 0 <= at < later.visits.size
+
+  spec memory = recall(later, at, witness)
+  claim is_news(memory, later.visits[earlier.visits.size]) == is_changed(earlier, memory)
+}
+
+// The later season is the earlier one and one more visit.
+spec fn is_next(earlier: Season, later: Season) -> Bool {
+  later.visits.size == earlier.visits.size + 1
+    and later.ball_outfit is none
+    and every i, visit in earlier.visits { later.visits[i] == visit }
+}
+
+spec fn is_changed(earlier: Season, memory: Memory) -> Bool {
+  at = Int(memory.tide)
+  at >= earlier.visits.size or credit(earlier, at, memory.witness) != memory.credited_to()
+}
