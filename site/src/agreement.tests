@@ -3,15 +3,19 @@
 // rules says.
 import test_tabs { BrowserTab, css }
 import ./playing { dress, go_to, open_game }
-import ./rules/ball { hearts, votes, votes_for_you, worth }
-import ./rules/citizens { Neighbor }
+import ./rules/ball {
+  deeds_of, ending, hearts, is_broken_promise, reputation, votes, votes_for_you, worth,
+}
+import ./rules/citizens { Identity, Neighbor, celebrities }
 import ./rules/deeds { Deed, Place }
 import ./rules/drawn { Twist, season_with }
 import ./rules/impressions { news }
-import ./rules/memories { Memory, recall }
+import ./rules/memories { Memory, memories, recall }
+import ./rules/originals { fate, left_with, pieces_owed, reclaimed_from }
 import ./rules/season { Season }
 import ./rules/visits { Visit }
 import ./rules/wardrobe { Outfit, Piece }
+import ./words/endings { afterlife, headline }
 import ./words/names { capitalized, caption, signed }
 import ./words/script { script }
 
@@ -33,6 +37,19 @@ test "every screen agrees with the rules, all through a season" {
     check_story(tab, season, visit)
     tab.click(css(".onward button"))
   }
+
+  outfit = whole.ball_outfit else panic("a drawn season has a ball")
+  change_into(tab, outfit)
+  check_cloakroom(tab, season, whole)
+  tab.click("Make your entrance")
+  for celebrity in celebrities {
+    check_arrival(tab, whole, celebrity, outfit)
+    tab.click(css(".onward button"))
+  }
+
+  check_verdict(tab, whole)
+  tab.click("Gossip")
+  expect tab.texts(css("tbody td")) == memories(whole).flat_map(it => gossip_row(whole, it))
 }
 
 fn change_into(tab: BrowserTab, outfit: Outfit) {
@@ -105,4 +122,88 @@ fn conclusion(memory: Memory) -> Text {
     some(:slip(_, _)) => "{witness} saw {seeming} come apart. It was you all along!"
     some(_) => "{witness} saw two of {seeming}. One was you all along!"
   }
+}
+
+// The cloakroom shows what's believed so far, and the votes as they'll be after the entrance.
+fn check_cloakroom(tab: BrowserTab, before: Season, after: Season) {
+  tally = Neighbor.all.map(it => "{it.label} {signed(hearts(after, :you, it))}")
+  expect tab.texts(css(".tally")) == tally
+  expect tab.texts(css(".won .tally"))
+    == Neighbor.all.filter(it => votes_for_you(after, it)).map(it => tally[Int(it)])
+  expect tab.has_text(css(".entrance"), "{votes(after).with_noun("vote", "votes")} in this outfit.")
+
+  for neighbor in Neighbor.all {
+    check_opinions(tab, before, neighbor)
+    broken = deeds_of(after, :you, neighbor).filter(it => is_broken_promise(after, it))
+    expect tab.texts(css("[aria-label={neighbor.label}] .broken"))
+      == broken.map(it => "Broken promise: no {promised(it)}")
+  }
+}
+
+fn promised(memory: Memory) -> Text {
+  :promise(owed) = memory.deed.kind else panic("it isn't a promise")
+  owed.label.lower_ascii()
+}
+
+fn check_arrival(tab: BrowserTab, season: Season, celebrity: Identity, outfit: Outfit) {
+  expect tab.texts(css("h2")) == ["Enter {celebrity.label}"]
+  check_remarks(tab, season, celebrity)
+  expect tab.texts(css(".realization .about")) == reclaimed_from(season, celebrity)
+    .map(it => "{it.witness.label} moves it to you {signed(worth(season, it))}")
+  expect tab.texts(css(".owed")) == pieces_owed(season, celebrity).map(piece => {
+    "A promise is a promise. {capitalized(celebrity.label)} is made to wear the {piece.label.lower_ascii()}."
+  })
+
+  expect tab.texts(css(".fate")) == ["{afterlife(celebrity, fate(season, celebrity))}"]
+
+  believers = Neighbor.all.filter(it => not deeds_of(season, celebrity, it).is_empty())
+  expect tab.texts(css(".feeling text"))
+    == believers.map(it => "{signed(hearts(season, celebrity, it))} ♥")
+  expect tab.count(css(".stamp")) == Neighbor.all.count(it => it.recognize(outfit) == celebrity)
+}
+
+fn check_remarks(tab: BrowserTab, season: Season, identity: Identity) {
+  believed = left_with(season, identity)
+  expect tab.texts(css(".remark:not(.realization) .about")) == believed.map(it => {
+    "{it.witness.label}, to the one who {script(it.deed).gossip} {signed(worth(season, it))}"
+  })
+
+  expect tab.texts(css(".remark .broken"))
+    == believed
+      .filter(it => is_broken_promise(season, it))
+      .map(it => "But you came without the {promised(it)}.")
+}
+
+fn check_verdict(tab: BrowserTab, season: Season) {
+  expect tab.texts(css("h2")) == ["{headline(ending(season))}"]
+  expect tab.texts(css(".count")) == ["{votes(season)} of 6 voted for you, and you needed 4."]
+  expect (tab.count(css(".granted")) == 1) == (ending(season) != :turned_away)
+  expect tab.texts(css(".word")) == Neighbor.all.map(it => ballot(votes_for_you(season, it)))
+  expect tab.texts(css(".score")) == Neighbor.all.map(it => "{signed(hearts(season, :you, it))} ♥")
+  expect tab.texts(css(".epilogue p"))
+    == celebrities.map(it => "{afterlife(it, fate(season, it))} {signed(reputation(season, it))}")
+  check_remarks(tab, season, :you)
+}
+
+fn ballot(is_aye: Bool) -> Text {
+  if is_aye { "Aye" } else { "Nay" }
+}
+
+fn gossip_row(season: Season, memory: Memory) -> List<Text> {
+  credit = match memory.evidence {
+    none => capitalized(memory.taken_for.label)
+    some(:slip(tide, piece)) =>
+      "You, since the {piece.label.lower_ascii()} slipped on tide {Int(tide) + 1}"
+    some(:double(tide)) => "You, since seeing two on tide {Int(tide) + 1}"
+    some(:double_at_ball) => "You, since seeing two at the ball"
+  }
+
+  [
+    capitalized(script(memory.deed).gossip),
+    "{Int(memory.tide) + 1}",
+    memory.witness.label,
+    capitalized(memory.taken_for.label),
+    credit,
+    signed(worth(season, memory)),
+  ]
 }

@@ -1,5 +1,5 @@
 import test_tabs { css }
-import ../playing { dress, go_to_the_vote, open_game, play_five_visits }
+import ../playing { admiral_and_diva, dress, go_to_the_vote, open_game, play_five_visits, visit }
 
 with test_tabs
 
@@ -33,4 +33,23 @@ test "a broken promise costs the crab, who can then try another outfit" {
   go_to_the_vote(tab)
   expect tab.texts(css("h2")) == ["You are invited"]
   expect tab.count(css(".remark")) == 4 and tab.count(css(".broken")) == 0
+}
+
+test "a crab who is never found out has done nothing, as far as anyone knows" {
+  tab = open_game()
+  for (place, deed) in [
+    ("Tavern", "Wash the glasses"),
+    ("Studio", "Rinse the brushes"),
+    ("Bakery", "Sweep up the crumbs"),
+    ("Studio", "Pose for a heroic portrait"),
+    ("Bakery", "Order the queue into line"),
+  ] {
+    visit(tab, place, admiral_and_diva, deed)
+    tab.click(css(".onward button"))
+  }
+
+  dress(tab, [])
+  go_to_the_vote(tab)
+  expect tab.texts(css(".count")) == ["0 of 6 voted for you, and you needed 4."]
+  expect tab.is_visible("Nothing. As far as anyone knows, you have never done a thing.")
 }
