@@ -58,6 +58,9 @@ pub fn enter_ball() {
   @saved.change(it => {
     it.season.enter_ball(it.season.wearable(it.outfit)) catch _ { return }
     it.arrivals_seen = 0
+
+    // Another tab may still be on the last visit's story, which would now give the ball away.
+    it.is_reading = false
   })
 }
 

@@ -1,9 +1,10 @@
 import random
-import test_tabs { css, open_tab }
+import test_tabs { BrowserTab, css, open_tab }
 import ./playing { admiral_and_diva, dress, go_to, open_game, play_five_visits, visit }
 import ./rules/ball { hearts }
 import ./rules/citizens { Neighbor }
 import ./rules/originals { left_with, reclaimed_from }
+import ./rules/plays { bare, five_chores, perfect_moves, play }
 import ./words/names { signed }
 
 with test_tabs
@@ -49,6 +50,57 @@ test "a saved game that breaks the rules is replaced by a new one" {
   tab.reload()
   tab.click("Get dressed")
   expect tab.is_disabled("Turn back")
+}
+
+test "a save is refused for a piece in the wrong slot, a piece never owned, or an early ball" {
+  tab = open_game()
+  visit(tab, "Bakery", ["Fire sponge"], "Sweep up the crumbs")
+  honest = tab.stored(:local, key) else panic("nothing was saved")
+  forged = each(
+    honest.replace("fire_sponge", "staghorn"),
+    honest.replace("fire_sponge", "urchin"),
+    honest.replace(`"visits":`, `"ball_outfit":{},"visits":`),
+  )
+  expect forged != honest
+  tab.store(:local, key, forged)
+  tab.reload()
+  tab.click("Get dressed")
+  expect tab.is_disabled("Turn back")
+}
+
+// Saves a game as another tab would, before this one has had time to hear of it.
+fn save_unheard(tab: BrowserTab, progress: Progress) {
+  tab.store(:local, key, json.encode(progress), is_heard: false)
+}
+
+fn saved_season(tab: BrowserTab) -> Season {
+  json.decode<Progress>(tab.stored(:local, key) else panic("nothing was saved")).season
+}
+
+test "two tabs that do one deed at once do it only once" {
+  tab = open_game()
+  swept = play([(bare, :sweep_crumbs)])
+  save_unheard(tab, Progress { has_begun: true, season: swept })
+  tab.click("Sweep up the crumbs")
+  expect saved_season(tab) == swept
+  expect tab.is_visible("Tide 2 of 5") and tab.is_disabled("Sweep up the crumbs")
+}
+
+test "a tab can't enter the ball just as another turns back" {
+  tab = open_game()
+  play_five_visits(tab)
+  four_visits = play(perfect_moves[..4])
+  save_unheard(tab, Progress { has_begun: true, season: four_visits })
+  tab.click("Make your entrance")
+  expect saved_season(tab) == four_visits and tab.is_visible("Tide 5 of 5")
+}
+
+test "a tab that enters the ball just as another makes its last visit goes to the ball" {
+  tab = open_game()
+  play_five_visits(tab)
+  save_unheard(tab, Progress { has_begun: true, season: five_chores(), is_reading: true })
+  tab.click("Make your entrance")
+  expect tab.texts(css("h2")) == ["Enter the Admiral"]
 }
 
 test "the game can still be played when nothing can be saved" {

@@ -132,6 +132,8 @@ pub Season is StandIn {
   fn stand_in(self) -> Choices { Choices { visits: @visits, ball_outfit: @ball_outfit } }
 
   fn from_stand_in(take choices: Choices) -> Season? {
+    claim every saved: Season { if saved.stand_in() == old choices { result == saved } }
+
     var season = Season()
     for visit in choices.visits {
       season.visit(visit.outfit, visit.deed) catch _ { return none }
@@ -143,4 +145,9 @@ pub Season is StandIn {
 
     season
   }
+}
+
+// Loading a saved season gives the same season, so no honest game is taken for a forged one.
+pub proof fn loads_as_saved(season: Season) {
+  claim Season.from_stand_in(season.stand_in()) == season
 }
