@@ -16,7 +16,7 @@ import ./rules/season { Season }
 import ./rules/visits { Visit }
 import ./rules/wardrobe { Outfit, Piece }
 import ./words/endings { afterlife, headline }
-import ./words/names { capitalized, caption, signed }
+import ./words/names { capitalized, caption, seeming, signed }
 import ./words/script { script }
 
 with test_tabs
@@ -65,7 +65,14 @@ fn check_standings(tab: BrowserTab, season: Season, visit: Visit) {
   expect tab.texts(css("[role=tab]:has(.vote) .place-name"))
     == Place.all.filter(it => votes_for_you(season, it.host)).map(it => "{it.label}")
   expect tab.has_text(css(".goal"), "Votes so far: {votes(season)}.")
-  for witness in witnesses { check_opinions(tab, season, witness) }
+  expect tab.has_text(css(".outlook"), "is about to walk in")
+    == (visit.tide.calls_at == visit.deed.place)
+  for witness in witnesses {
+    check_opinions(tab, season, witness)
+    closest = seeming(witness.recognize(visit.outfit))
+    expect tab.count(css("[aria-label=\"To {witness.label}, you are closest to {closest}\"]")) == 1
+  }
+
   for piece in Piece.all {
     expect tab.is_disabled(piece.label) == not season.owns(piece)
   }
@@ -102,7 +109,10 @@ fn check_story(tab: BrowserTab, season: Season, visit: Visit) {
   found_out = fresh.filter(it => it.evidence is not none)
   expect tab.texts(css(".impression h3")) == fresh.map(conclusion)
   expect tab.texts(css(".undeceived h3")) == found_out.map(conclusion)
+  expect tab.texts(css(".thought:has(.stamp) .ribbon-text"))
+    == found_out.map(it => "{caption(it.taken_for)}")
   expect tab.count(css(".stamp")) == found_out.size
+  expect tab.texts(css(".twist")) == mishaps(visit)
   expect (tab.count(css(".caller")) == 1) == (visit.tide.calls_at == visit.deed.place)
   expect (tab.count(css(".loose")) > 0) == (visit.loose_slot() is not none)
 
@@ -114,13 +124,26 @@ fn check_story(tab: BrowserTab, season: Season, visit: Visit) {
   }
 }
 
+fn mishaps(visit: Visit) -> List<Text> {
+  var told = List<Text>()
+  for piece in visit.outfit.pieces().filter(it => visit.deed.shakes == it.slot) {
+    told.push("Off with the {piece.label.lower_ascii()}! You scramble back into costume.")
+  }
+
+  if visit.tide.calls_at == visit.deed.place {
+    told.push("Just then, {visit.tide.caller.label} walks in. The real one.")
+  }
+
+  told
+}
+
 fn conclusion(memory: Memory) -> Text {
-  (witness, seeming) = (memory.witness.label, memory.taken_for.label)
+  (witness, celebrity) = (memory.witness.label, memory.taken_for.label)
   if memory.taken_for == :you { return "{witness} knew that it was you." }
   match memory.evidence {
-    none => "{witness} is sure that it was {seeming}."
-    some(:slip(_, _)) => "{witness} saw {seeming} come apart. It was you all along!"
-    some(_) => "{witness} saw two of {seeming}. One was you all along!"
+    none => "{witness} is sure that it was {celebrity}."
+    some(:slip(_, _)) => "{witness} saw {celebrity} come apart. It was you all along!"
+    some(_) => "{witness} saw two of {celebrity}. One was you all along!"
   }
 }
 
@@ -153,6 +176,11 @@ fn check_arrival(tab: BrowserTab, season: Season, celebrity: Identity, outfit: O
   expect tab.texts(css(".owed")) == pieces_owed(season, celebrity).map(piece => {
     "A promise is a promise. {capitalized(celebrity.label)} is made to wear the {piece.label.lower_ascii()}."
   })
+
+  for piece in Piece.all {
+    is_worn = tab.count(css(".original [data-piece={piece.name}]")) > 0
+    expect is_worn == pieces_owed(season, celebrity).has(piece)
+  }
 
   expect tab.texts(css(".fate")) == ["{afterlife(celebrity, fate(season, celebrity))}"]
 

@@ -4,7 +4,7 @@ import ./ball { ending, is_broken_promise }
 import ./citizens { celebrities }
 import ./deeds { Deed, Place }
 import ./memories { Memory, memories }
-import ./originals { fate }
+import ./originals { fate, pieces_owed }
 import ./season { Season }
 import ./wardrobe { Outfit, Piece }
 
@@ -19,6 +19,7 @@ pub type Twist =
   | promise_held_by_onlooker_alone
   | thanked_and_blamed
   | invited
+  | original_owes_claw_piece
 
 // Draws until a season has the twist. Each twist has seeds of its own.
 pub fn season_with(twist: Twist) -> Season {
@@ -42,6 +43,7 @@ fn has(season: Season, twist: Twist) -> Bool {
     :promise_held_by_onlooker_alone => all.chunks(2).any(pair => is_held_by_onlooker_alone(pair[0], pair[1]))
     :thanked_and_blamed => celebrities.any(it => fate(season, it) == :talked_about)
     :invited => ending(season) == :invited
+    :original_owes_claw_piece => celebrities.any(it => pieces_owed(season, it).any(piece => piece.slot == :claws))
   }
 }
 
