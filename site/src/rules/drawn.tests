@@ -34,16 +34,28 @@ pub fn season_with(twist: Twist) -> Season {
 fn has(season: Season, twist: Twist) -> Bool {
   all = memories(season)
   match twist {
-    :slip_moves_earlier_deed => all.any(it => it.evidence is some(:slip(tide, _)) and tide != it.tide)
-    :double_moves_earlier_deed => all.any(it => it.evidence is some(:double(tide)) and tide != it.tide)
-    :found_out_again => any_two(all, (a, b) => is_seen_on_visit(a) and is_seen_on_visit(b) and a.evidence != b.evidence)
-    :fooled_again => any_two(all, (a, b) => a.taken_for == b.taken_for and is_seen_on_visit(a) and b.evidence is none)
-    :promise_reclaimed_and_broken => all.any(it => it.evidence is some(:double_at_ball) and is_broken_promise(season, it))
-    :promise_broken_to_onlooker_who_knew => all.any(it => it.taken_for == :you and is_broken_promise(season, it))
-    :promise_held_by_onlooker_alone => all.chunks(2).any(pair => is_held_by_onlooker_alone(pair[0], pair[1]))
+    :slip_moves_earlier_deed =>
+      all.any(it => it.evidence is some(:slip(tide, _)) and tide != it.tide)
+    :double_moves_earlier_deed =>
+      all.any(it => it.evidence is some(:double(tide)) and tide != it.tide)
+    :found_out_again => any_two(
+      all,
+      (a, b) => is_seen_on_visit(a) and is_seen_on_visit(b) and a.evidence != b.evidence,
+    )
+    :fooled_again => any_two(
+      all,
+      (a, b) => a.taken_for == b.taken_for and is_seen_on_visit(a) and b.evidence is none,
+    )
+    :promise_reclaimed_and_broken =>
+      all.any(it => it.evidence is some(:double_at_ball) and is_broken_promise(season, it))
+    :promise_broken_to_onlooker_who_knew =>
+      all.any(it => it.taken_for == :you and is_broken_promise(season, it))
+    :promise_held_by_onlooker_alone =>
+      all.chunks(2).any(pair => is_held_by_onlooker_alone(pair[0], pair[1]))
     :thanked_and_blamed => celebrities.any(it => fate(season, it) == :talked_about)
     :invited => ending(season) == :invited
-    :original_owes_claw_piece => celebrities.any(it => pieces_owed(season, it).any(piece => piece.slot == :claws))
+    :original_owes_claw_piece =>
+      celebrities.any(it => pieces_owed(season, it).any(piece => piece.slot == :claws))
   }
 }
 

@@ -42,8 +42,6 @@ pub proof fn news_is_what_changed(earlier: Season, later: Season, witness: Neigh
   prove every i, memory in memories(later) {
     is_news(memory, latest) == is_changed(earlier, memory)
   } by {
-    place = later.visits[i / 2].deed.place
-    prove memory == recall(later, i / 2, if i % 2 == 0 { place.host } else { place.onlooker })
     one_memory_is_news(earlier, later, i / 2, memory.witness)
   }
 }

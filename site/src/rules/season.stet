@@ -132,7 +132,9 @@ pub Season is StandIn {
   fn stand_in(self) -> Choices { Choices { visits: @visits, ball_outfit: @ball_outfit } }
 
   fn from_stand_in(take choices: Choices) -> Season? {
-    claim every saved: Season { if saved.stand_in() == old choices { result == saved } }
+    claim every saved: Season {
+      if saved.stand_in() == old choices { result == saved }
+    }
 
     var season = Season()
     for visit in choices.visits {
