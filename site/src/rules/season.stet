@@ -132,6 +132,8 @@ pub Season is StandIn {
   fn stand_in(self) -> Choices { Choices { visits: @visits, ball_outfit: @ball_outfit } }
 
   fn from_stand_in(take choices: Choices) -> Season? {
+    // A save may have been written by hand.
+    claim never panics
     claim every saved: Season {
       if saved.stand_in() == old choices { result == saved }
     }
