@@ -1,6 +1,8 @@
 import random
 import test_tabs { BrowserTab, css, open_tab }
-import ./playing { admiral_and_diva, dress, go_to, open_game, play_five_visits, visit }
+import ./playing {
+  admiral_and_diva, dress, go_to, go_to_the_vote, open_game, play_five_visits, visit,
+}
 import ./rules/ball { hearts }
 import ./rules/citizens { Neighbor }
 import ./rules/originals { left_with, reclaimed_from }
@@ -101,6 +103,16 @@ test "a tab that enters the ball just as another makes its last visit goes to th
   save_unheard(tab, Progress { has_begun: true, season: five_chores(), is_reading: true })
   tab.click("Make your entrance")
   expect tab.texts(css("h2")) == ["Enter the Admiral"]
+}
+
+test "Play again in a tab that was left at the vote doesn't erase a newer season" {
+  tab = open_game()
+  play_five_visits(tab)
+  go_to_the_vote(tab)
+  newer = play(perfect_moves[..3])
+  save_unheard(tab, Progress { has_begun: true, season: newer })
+  tab.click("Play again")
+  expect saved_season(tab) == newer and tab.is_visible("Tide 4 of 5")
 }
 
 test "the game can still be played when nothing can be saved" {
