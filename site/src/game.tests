@@ -1,9 +1,9 @@
 import random
-import test_tabs { BrowserTab, css, open_tab }
+import test_tabs { BrowserTab, css, open_blank_tab, open_tab }
 import ./playing {
   admiral_and_diva, dress, go_to, go_to_the_vote, open_game, play_five_visits, visit,
 }
-import ./rules/ball { hearts }
+import ./rules/ball { hearts, rehearse }
 import ./rules/citizens { Neighbor }
 import ./rules/originals { left_with, reclaimed_from }
 import ./rules/plays { bare, five_chores, perfect_moves, play }
@@ -12,6 +12,7 @@ import ./words/names { signed }
 with test_tabs
 
 const key = "mistaken-for-the-admiral"
+const hatted = Outfit { head: :fire_sponge }
 
 test "a reload keeps the outfit, the place and the story that's being read" {
   tab = open_game()
@@ -113,6 +114,51 @@ test "Play again in a tab that was left at the vote doesn't erase a newer season
   save_unheard(tab, Progress { has_begun: true, season: newer })
   tab.click("Play again")
   expect saved_season(tab) == newer and tab.is_visible("Tide 4 of 5")
+}
+
+// Every control that changes the game, with a game that shows it.
+fn every_control() -> List<(Progress, Text)> {
+  dressing = Progress { has_begun: true, season: play(perfect_moves[..1]), outfit: hatted }
+  cloakroom = Progress { ..dressing, season: play(perfect_moves) }
+  arrival = Progress { ..cloakroom, season: rehearse(cloakroom.season, hatted) }
+  vote = Progress { ..arrival, arrivals_seen: 5 }
+  [
+    (Progress {}, "Get dressed"),
+    (dressing, "Staghorn"),
+    (dressing, "Bare head"),
+    (dressing, css(".place-name", text: "Clinic")),
+    (dressing, "Climb the wedding cake"),
+    (dressing, "Turn back"),
+    (Progress { ..dressing, is_reading: true }, "Next tide"),
+    (cloakroom, "Make your entrance"),
+    (arrival, "Next arrival"),
+    (vote, "Try another outfit"),
+    (vote, "Play again"),
+  ]
+}
+
+// What another tab may have made of the game that this one shows.
+fn moved_on(shown: Progress) -> List<Progress> {
+  [
+    Progress { ..shown, has_begun: true, outfit: Outfit { head: :tube_sponge } },
+    Progress { has_begun: true, season: play(perfect_moves[..3]), is_reading: true },
+  ]
+}
+
+test "a press in a tab that's out of date changes nothing, and brings the tab up to date" {
+  set_time_limit(120s)
+  (shown, control) = each(every_control())
+  newer = each(moved_on(shown))
+  tab = open_blank_tab()
+  tab.store(:local, key, json.encode(shown))
+  tab.visit("/")
+  save_unheard(tab, newer)
+  tab.click(control)
+  expect tab.stored(:local, key) == json.encode(newer)
+
+  caught_up = tab.screen()
+  tab.reload()
+  expect caught_up == tab.screen()
 }
 
 test "the game can still be played when nothing can be saved" {
