@@ -10,6 +10,9 @@ import ./screens/outcome { Outcome }
 import ./screens/title { Title }
 import ./screens/verdict { Verdict }
 
+// No handler, however it's added, can save without checking that its tab is up to date.
+claim never uses Storage.set except [game.change]
+
 view Page() {
   <main class="light reef">
     if game.has_begun {

@@ -35,42 +35,45 @@ pub live current_tide = if @latest_visit is some(visit) { some(visit.tide) } els
 // The original who is making an entrance, until they've all been seen.
 pub live arriving = celebrities.get(@saved.value.arrivals_seen)
 
-pub fn begin() { @saved.change(it => it.has_begun = true) }
+// A tab can miss another's saves, as when it's frozen. What the player chose there was meant for a
+// game that has gone, so all that it does is bring the tab up to date.
+fn change<E>(make_change: pure fn(edit Progress) fails E) fails E {
+  shown = @saved.value
+  @saved.change(it => if it == shown { make_change(edit it) })
+}
 
-pub fn put_on(piece: Piece) { @saved.change(it => it.outfit = it.outfit.wearing(piece)) }
+pub fn begin() { change(it => it.has_begun = true) }
 
-pub fn take_off(slot: Slot) { @saved.change(it => it.outfit = it.outfit.without(slot)) }
+pub fn put_on(piece: Piece) { change(it => it.outfit = it.outfit.wearing(piece)) }
 
-pub fn choose_place(next: Place) { @saved.change(it => it.place = next) }
+pub fn take_off(slot: Slot) { change(it => it.outfit = it.outfit.without(slot)) }
 
-// The page offers only what the rules allow. So a refusal means that another tab has just moved
-// the game on, and this one is about to catch up.
+pub fn choose_place(next: Place) { change(it => it.place = next) }
+
+// The page offers only what the rules allow, so only a bug can make this or `enter_ball` fail.
 pub fn do_deed(deed: Deed) {
-  @saved.change(it => {
-    it.season.visit(it.season.wearable(it.outfit), deed) catch _ { return }
+  change(it => {
+    it.season.visit(it.season.wearable(it.outfit), deed)
     it.is_reading = true
   })
 }
 
-pub fn read_on() { @saved.change(it => it.is_reading = false) }
+pub fn read_on() { change(it => it.is_reading = false) }
 
 pub fn enter_ball() {
-  @saved.change(it => {
-    it.season.enter_ball(it.season.wearable(it.outfit)) catch _ { return }
+  change(it => {
+    it.season.enter_ball(it.season.wearable(it.outfit))
     it.arrivals_seen = 0
-
-    // Another tab may still be on the last visit's story, which would now give the ball away.
-    it.is_reading = false
   })
 }
 
 pub fn next_arrival() {
-  @saved.change(it => if it.arrivals_seen < celebrities.size { it.arrivals_seen += 1 })
+  change(it => if it.arrivals_seen < celebrities.size { it.arrivals_seen += 1 })
 }
 
 // Goes back to just before the last choice, in the same place and outfit.
 pub fn turn_back() {
-  @saved.change(it => {
+  change(it => {
     if it.season.ball_outfit is none and it.season.visits.last() is some(visit) {
       (it.place, it.outfit) = (visit.deed.place, visit.outfit)
     }
@@ -80,4 +83,4 @@ pub fn turn_back() {
   })
 }
 
-pub fn start_over() { @saved.set(Progress { has_begun: true }) }
+pub fn start_over() { change(it => it = Progress { has_begun: true }) }

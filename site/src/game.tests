@@ -98,10 +98,14 @@ test "a tab can't enter the ball just as another turns back" {
   expect saved_season(tab) == four_visits and tab.is_visible("Tide 5 of 5")
 }
 
-test "a tab that enters the ball just as another makes its last visit goes to the ball" {
+test "a tab that tries to enter the ball just as another makes its last visit catches up first" {
   tab = open_game()
   play_five_visits(tab)
   save_unheard(tab, Progress { has_begun: true, season: five_chores(), is_reading: true })
+  tab.click("Make your entrance")
+  expect saved_season(tab) == five_chores() and tab.texts(css("h2")) == ["Turn the pages"]
+
+  tab.click("Dress for the ball")
   tab.click("Make your entrance")
   expect tab.texts(css("h2")) == ["Enter the Admiral"]
 }
@@ -159,6 +163,15 @@ test "a press in a tab that's out of date changes nothing, and brings the tab up
   caught_up = tab.screen()
   tab.reload()
   expect caught_up == tab.screen()
+}
+
+test "a tab that's out of date can't start over, even once it has asked" {
+  tab = open_game()
+  visit(tab, "Tavern", [], "Wash the glasses")
+  tab.click("Start over")
+  save_unheard(tab, Progress { has_begun: true, season: five_chores() })
+  tab.click("New season")
+  expect saved_season(tab) == five_chores() and tab.is_visible("Make your entrance")
 }
 
 test "the game can still be played when nothing can be saved" {
