@@ -37,3 +37,10 @@ test "the charts are shown a sense at a time" {
   tab.click("Smell")
   expect tab.texts(css("figcaption")) == ["Maureen goes by smell", "Finn goes by smell"]
 }
+
+test "the first Tab in the cloakroom goes to the wardrobe" {
+  tab = open_game()
+  play_five_visits(tab)
+  tab.press("tab")
+  expect tab.is_focused("Fire sponge")
+}
