@@ -46,6 +46,29 @@ test "a visit can be made from the keyboard" {
   expect tab.is_focused(css("h2")) and tab.texts(css("h2")) == ["Promise to escort the mail"]
 }
 
+// Plays a season, and stops to look at one screen of each kind as it opens.
+fn on_each_screen(tab: BrowserTab, look: fn()) {
+  look()
+  tab.click("Sweep up the crumbs")
+  look()
+  tab.click("Turn back")
+  play_five_visits(tab)
+  look()
+  tab.click("Make your entrance")
+  look()
+  for button in ["Next arrival"; 4][..] + ["On to the vote"] { tab.click(button) }
+  look()
+}
+
+test "every screen opens with the focus on its heading, ahead of all its controls" {
+  tab = open_game()
+  on_each_screen(tab, () => {
+    expect tab.is_focused(css("h2"))
+    tab.press("shift+tab")
+    expect tab.count(css(".top-bar :focus")) == 1
+  })
+}
+
 test "clicking and reloading at random never breaks the page" {
   set_time_limit(120s)
   tab = open_game()
