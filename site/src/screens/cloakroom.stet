@@ -22,6 +22,7 @@ import ../words/names { capitalized }
 pub view Cloakroom() {
   live rehearsal = rehearse(game.season, game.outfit)
 
+  <h2 class="sr-only" tabindex="-1" autofocus>"Dress for the ball"</h2>
   <div class="workbench">
     <div class="scene mirror">
       <Ballroom label="The six neighbors wait at the door of the ball">
@@ -41,7 +42,6 @@ pub view Cloakroom() {
       </div>
     </div>
     <div class="below">
-      <h2 class="sr-only" tabindex="-1" autofocus>"Dress for the ball"</h2>
       <p class="outlook">
         <strong>"All five originals are coming."</strong>
         " Whoever takes you for one will see two, and hand you all that they credited to that one."
