@@ -44,3 +44,14 @@ test "the first Tab in the cloakroom goes to the wardrobe" {
   tab.press("tab")
   expect tab.is_focused("Fire sponge")
 }
+
+test "on a phone, the stage doesn't hide the rack that the keyboard goes back to" {
+  set_time_limit(120s)
+  tab = open_game()
+  play_five_visits(tab)
+  tab.resize(320, 580)
+  tab.scroll_by(css(".wardrobe"), 0.0, 360.0)
+  tab.press_in("Vent stones", "shift+tab")
+  expect tab.is_focused("Staghorn")
+  expect not tab.bounding_box("Staghorn").overlaps(tab.bounding_box(css(".mirror")))
+}
