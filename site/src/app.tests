@@ -69,6 +69,32 @@ test "every screen opens with the focus on its heading, ahead of all its control
   })
 }
 
+// Presses a key until the focus leaves the screen's controls. A panel can be taller than the
+// window.
+fn expect_focus_in_view(tab: BrowserTab, key: Str) {
+  loop {
+    tab.press(key)
+    if tab.count(css("main :focus:not(.top-bar *)")) == 0 { return }
+    if tab.count(css("[role=tabpanel]:focus")) == 1 { continue }
+    control = tab.bounding_box(css(":focus"))
+    for pinned in [css(".mirror"), css(".onward:not(:focus-within)")] {
+      expect tab.count(pinned) == 0 or not tab.bounding_box(pinned).overlaps(control)
+    }
+  }
+}
+
+test "in a narrow window, nothing that's pinned covers the control that has the focus" {
+  set_time_limit(240s)
+  tab = open_game()
+  tab.resize(each(320, 640), 580)
+  on_each_screen(tab, () => {
+    expect_focus_in_view(tab, "tab")
+    tab.focus("Gossip")
+    while tab.count(css("main :focus:not(.top-bar *)")) == 0 { tab.press("shift+tab") }
+    expect_focus_in_view(tab, "shift+tab")
+  })
+}
+
 test "clicking and reloading at random never breaks the page" {
   set_time_limit(120s)
   tab = open_game()
