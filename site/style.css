@@ -96,8 +96,10 @@ dialog.notes .buttons { margin-top: 1rem; }
 .buttons { display: flex; flex-wrap: wrap; justify-content: end; gap: 0.5rem; }
 [tabindex="-1"]:focus { outline: none; }
 
-/* On a narrow screen, the stage stays in view while the crab is dressed, and so does the way on. */
+/* On a narrow screen, the stage stays in view while the crab is dressed, and so does the way on.
+   The scroll padding keeps the control that has the focus out from under them. */
 @media (max-width: 60rem) {
+  html:has(.onward) { scroll-padding-bottom: 5.5rem; }
   .reef { max-width: 44rem; padding: 0 0.6rem 5.5rem; }
   .workbench { display: flex; flex-direction: column; align-items: stretch; }
 
@@ -114,6 +116,9 @@ dialog.notes .buttons { margin-top: 1rem; }
 }
 
 @media (max-width: 40rem) and (min-height: 36rem) {
+  /* The stage is 900 by 400. */
+  html:has(.mirror) { scroll-padding-top: calc(100vw * 400 / 900 + 0.6rem); }
+
   .scene.mirror {
     position: sticky;
     top: 0;
