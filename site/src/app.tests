@@ -6,9 +6,9 @@ with test_tabs
 fn fits(tab: BrowserTab) -> Bool { not tab.overflows_horizontally(css("html")) }
 
 test "every screen fits a phone, and opens at its top" {
-  set_time_limit(120s)
+  set_time_limit(240s)
   tab = open_tab("/")
-  tab.resize(360, 700)
+  tab.resize(each(320, 360), 700)
   expect fits(tab)
   tab.click("Get dressed")
   expect fits(tab)
