@@ -98,3 +98,20 @@ test "the small print on the cards and the words around the charts are right" {
   expect tab.texts(css(".chart text"))
     == ["smoky", "minty", "rank", "sweet", "gold", "blue", "green", "red"]
 }
+
+test "each place's name and hearts stay inside its tab, at any width" {
+  set_time_limit(120s)
+  tab = open_game()
+
+  // Maureen has the longest name, and her hearts now have a sign.
+  visit(tab, "Tavern", [], "Buy a round, then leave")
+  tab.click("Next tide")
+  for width in 320..=1280 by 20 {
+    // One pixel past a breakpoint is where a layout is tightest.
+    tab.resize(width + 1, 700)
+    labels = tab.bounding_boxes(css("[role=tab] > :has(.place-name)"))
+    for i, frame in tab.bounding_boxes(css("[role=tab]")) {
+      expect labels[i].x + labels[i].width <= frame.x + frame.width
+    }
+  }
+}
