@@ -74,3 +74,7 @@
   .vote { bottom: 0.1rem; left: 1.3rem; }
   .expected { --portrait: 1.4rem; }
 }
+
+@media (max-width: 24rem) {
+  .places { grid-template-columns: repeat(2, 1fr); }
+}
