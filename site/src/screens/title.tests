@@ -20,3 +20,10 @@ test "the rules can be read again during the game" with test_tabs {
   tab.click("Back to the reef")
   expect tab.count(css("dialog")) == 0
 }
+
+test "the keyboard can find out where a locked piece goes, and where it comes from" with test_tabs {
+  tab = open_tab("/")
+  tab.press_in("Get dressed", "enter")
+  tab.press_in("How to play", "enter")
+  expect tab.has_text(css("dialog"), "Urchin: for your head, from a blunder at the Clinic")
+}
