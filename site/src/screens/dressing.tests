@@ -1,5 +1,6 @@
 import test_tabs { css }
 import ../playing { admiral_and_diva, dress, go_to, open_game, visit }
+import ../rules/wardrobe { Piece }
 
 with test_tabs
 
@@ -114,4 +115,23 @@ test "each place's name and hearts stay inside its tab, at any width" {
       expect labels[i].x + labels[i].width <= frame.x + frame.width
     }
   }
+}
+
+test "the keyboard has another way to all that a tooltip says" {
+  tab = open_game()
+  tips = Piece.all
+      .filter(it => not it.is_starter)
+      .map(it => tab.attribute(css(".locked:has([data-piece={it.name}])"), "data-tip"))
+    + Tide.all.map(it => tab.attribute(css(".tides > :nth-child({Int(it) + 1})"), "data-tip"))
+
+  // An owned piece is described once it's worn, and the caller's badge repeats the timetable. Any
+  // new kind of tooltip needs an answer here.
+  expect tab.count(css("[data-tip]:not(.tile:not(.locked), .expected, .opinions li)")) == tips.size
+
+  tab.press_in("How to play", "enter")
+  for tip in tips {
+    expect tab.has_text(css("dialog"), tip else panic("it has no tooltip"))
+  }
+
+  expect tab.has_text(css("dialog"), "that neighbor’s hearts for each")
 }
