@@ -2,6 +2,8 @@
 import widgets/dialog
 import ../rules/ball { hearts_for_a_vote, votes_for_an_invitation }
 import ../rules/visits { Tide }
+import ../rules/wardrobe { Piece }
+import ../words/traits { where_to_find }
 
 pub view Basics() {
   <ol class="basics">
@@ -39,11 +41,18 @@ pub view HowToPlay(on.close) {
     <h3>"Reading a chart"</h3>
     <p>
       "The dark dot is you, and each piece moves it. The color of its tile says who you’re closest"
-      " to. A tie goes to the more famous."
+      " to. A tie goes to the more famous. Under the chart are the faces that its neighbor knows,"
+      " with that neighbor’s hearts for each."
     </p>
     <h3>"Where the originals will be"</h3>
     <ul>
       for tide in Tide.all { <li>{timetable_entry(tide)}</li> }
+    </ul>
+    <h3>"Where the locked pieces are"</h3>
+    <ul>
+      for piece in Piece.all.filter(it => not it.is_starter) {
+        <li>"{piece.label}: {where_to_find(piece)}"</li>
+      }
     </ul>
     <div class="buttons">
       <button class="primary" on.click={on.close()}>"Back to the reef"</button>

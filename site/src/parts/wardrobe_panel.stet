@@ -2,9 +2,8 @@
 import icons { Icon }
 import ../art/pieces { Swatch }
 import ../game
-import ../rules/deeds { Deed }
 import ../rules/wardrobe { Piece, Slot }
-import ../words/traits { describe_fully }
+import ../words/traits { describe_fully, where_to_find }
 
 pub view Wardrobe() {
   <section class="paper wardrobe" aria-label="Wardrobe">
@@ -57,10 +56,4 @@ view Tile(piece: Piece) {
     <Swatch piece={piece}/>
     if not @is_owned { <Icon name={icons.lock} class="padlock"/> }
   </label>
-}
-
-fn where_to_find(piece: Piece) -> Text {
-  deed =
-    Deed.all.first_where(it => it.kind == :blunder(piece)) else panic("no deed gives this piece")
-  "comes from a blunder at the {deed.place.label}"
 }

@@ -1,4 +1,5 @@
-// Puts what a piece does into words.
+// Puts what a piece does, and where it comes from, into words.
+import ../rules/deeds { Deed }
 import ../rules/senses { Sense }
 import ../rules/wardrobe { Piece }
 
@@ -11,6 +12,13 @@ pub fn describe(piece: Piece, sense: Sense) -> Text {
 
 pub fn describe_fully(piece: Piece) -> Text {
   Sense.all.map(sense => describe(piece, sense)).filter(words => not words.is_empty()).join(" · ")
+}
+
+// This is only for a piece that the crab doesn't start with.
+pub fn where_to_find(piece: Piece) -> Text {
+  deed =
+    Deed.all.first_where(it => it.kind == :blunder(piece)) else panic("no deed gives this piece")
+  "for your {piece.slot.name}, from a blunder at the {deed.place.label}"
 }
 
 fn leaning(amount: Int, below: Str, above: Str) -> Text {
