@@ -1,5 +1,6 @@
-import test_tabs { css }
+import test_tabs { BrowserTab, css }
 import ../playing { admiral_and_diva, dress, go_to, open_game, visit }
+import ../rules/deeds { Deed }
 import ../rules/wardrobe { Piece }
 
 with test_tabs
@@ -134,4 +135,15 @@ test "the keyboard has another way to all that a tooltip says" {
   }
 
   expect tab.has_text(css("dialog"), "that neighbor’s hearts for each")
+}
+
+// What a screen reader says of a deed's card: its name, and then each part of its description.
+fn spoken(tab: BrowserTab, deed: Deed) -> List<Text> {
+  card = css("[data-deed={deed.name}]")
+  ids = tab.attribute(card, "aria-describedby") else ""
+  [tab.name_of(card)][..] + ids.split(' ').list().flat_map(id => tab.texts(css("#{id}")))
+}
+
+test "a screen reader is told whom a closed card needs" {
+  expect spoken(open_game(), :model_icing).has("Needs the Duchess")
 }
