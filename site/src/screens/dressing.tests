@@ -147,3 +147,13 @@ fn spoken(tab: BrowserTab, deed: Deed) -> List<Text> {
 test "a screen reader is told whom a closed card needs" {
   expect spoken(open_game(), :model_icing).has("Needs the Duchess")
 }
+
+test "a screen reader is told all that's written on every card" {
+  tab = open_game()
+  visit(tab, "Bakery", admiral_and_diva, "Sweep up the crumbs")
+  tab.click("Next tide")
+  for deed in Deed.all {
+    go_to(tab, deed.place.label)
+    expect spoken(tab, deed).sorted() == tab.texts(css("[data-deed={deed.name}] > *")).sorted()
+  }
+}
