@@ -24,11 +24,11 @@ view Card(visit: Visit) {
     class="plain deed"
     data-deed={@deed.name}
     aria-label={script(@deed).offer}
-    aria-describedby="terms-{@deed.name}"
+    aria-describedby="for-{@deed.name} terms-{@deed.name}"
     disabled={not @is_open}
     on.click={game.do_deed(@deed)}
   >
-    <span class="for tint-{@deed.needs?.name else "you"}">
+    <span class="for tint-{@deed.needs?.name else "you"}" id="for-{@deed.name}">
       if @deed.needs is some(identity) { <IdentityPortrait identity={identity}/> }
       {heading(@deed, @is_done, @is_open)}
     </span>
