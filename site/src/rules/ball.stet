@@ -1,7 +1,7 @@
 // What the deeds add up to, and how the neighbors vote at the ball.
 import ./citizens { Identity, Neighbor }
 import ./deeds { Deed }
-import ./memories { Memory, credit, memories }
+import ./memories { Memory, credit, is_in_order, memories }
 import ./season { Season }
 import ./wardrobe { Outfit }
 
@@ -47,6 +47,7 @@ spec fn hearts_due(season: Season, deed: Deed, witness: Neighbor, credited: Iden
 
 // What the neighbor believes that someone has done.
 pub fn deeds_of(season: Season, identity: Identity, neighbor: Neighbor) -> List<Memory> {
+  claim is_in_order(result)
   claim every memory: Memory {
     result.has(memory)
       == (memories(season).has(memory)

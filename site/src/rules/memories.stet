@@ -101,6 +101,8 @@ pub fn memories(season: Season) -> List<Memory> {
       and result[2 * at + 1] == recall(season, at, visit.deed.place.onlooker)
   }
 
+  claim is_in_order(result)
+
   var all = List<Memory>()
   for at, visit in season.visits {
     all.push(recall(season, at, visit.deed.place.host))
@@ -108,6 +110,17 @@ pub fn memories(season: Season) -> List<Memory> {
   }
 
   all
+}
+
+// Oldest first, and the host before the onlooker. So no memory is in such a list twice.
+pub spec fn is_in_order(list: [Memory]) -> Bool {
+  every later in 0..list.size {
+    every earlier in 0..later { turn(list[earlier]) < turn(list[later]) }
+  }
+}
+
+spec fn turn(memory: Memory) -> Int {
+  2 * Int(memory.tide) + if memory.witness == memory.deed.place.host { 0 } else { 1 }
 }
 
 // What must never happen to a memory when the crab makes another visit.

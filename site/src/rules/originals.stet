@@ -1,12 +1,13 @@
 // What each of the originals is left to live with.
 import ./ball { worth }
 import ./citizens { Identity }
-import ./memories { Memory, credit, memories }
+import ./memories { Memory, credit, is_in_order, memories }
 import ./season { Season }
 import ./wardrobe { Piece }
 
 // Everything that anyone still credits to this identity.
 pub fn left_with(season: Season, identity: Identity) -> List<Memory> {
+  claim is_in_order(result)
   claim every memory: Memory {
     result.has(memory) == (memories(season).has(memory) and memory.credited_to() == identity)
   }
@@ -16,6 +17,7 @@ pub fn left_with(season: Season, identity: Identity) -> List<Memory> {
 
 // What passed from this celebrity to the crab when the two were seen together at the ball.
 pub fn reclaimed_from(season: Season, celebrity: Identity) -> List<Memory> {
+  claim is_in_order(result)
   claim every memory: Memory {
     result.has(memory)
       == (memories(season).has(memory)
