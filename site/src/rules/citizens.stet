@@ -45,6 +45,8 @@ claim every neighbor: Neighbor {
 }
 
 pub fn Neighbor.acquaintances(self) -> List<Identity> {
+  claim every identity: Identity { result.has(identity) == @knows(identity) }
+
   Identity.all.filter(identity => @knows(identity))
 }
 

@@ -14,6 +14,12 @@ pub table Place | label: Str    | host: Neighbor | onlooker: Neighbor {
 
 claim every place: Place { place.host.sense != place.onlooker.sense }
 
+// A neighbor's standing is shown on the tab of the place that it hosts. It looks on at one other.
+claim every neighbor: Neighbor {
+  Place.all.count(it => it.host == neighbor) == 1
+    and Place.all.count(it => it.onlooker == neighbor) == 1
+}
+
 pub fn Place.has(self, neighbor: Neighbor) -> Bool {
   claim result == @witnesses().has(neighbor)
 
@@ -22,7 +28,12 @@ pub fn Place.has(self, neighbor: Neighbor) -> Bool {
 
 pub fn Place.witnesses(self) -> List<Neighbor> { [@host, @onlooker] }
 
-pub fn Place.deeds(self) -> List<Deed> { Deed.all.filter(deed => deed.place == self) }
+pub fn Place.deeds(self) -> List<Deed> {
+  // Every deed has a card, in its own place and no other.
+  claim every deed: Deed { result.has(deed) == (deed.place == self) }
+
+  Deed.all.filter(deed => deed.place == self)
+}
 
 // A promise is to wear a piece at the ball. The crab comes away from a blunder with a new piece.
 pub type Kind = favor | promise(owed: Piece) | blunder(loot: Piece)
@@ -65,6 +76,14 @@ pub table Deed   | place: Place | needs: Identity? | kind: Kind               | 
 // No deed waits for a celebrity whom its host has never met.
 claim every deed: Deed {
   if deed.needs is some(identity) { deed.place.host.knows(identity) }
+}
+
+// A card has one line of small print, so a promise or a blunder couldn't warn of a loose piece.
+claim every deed: Deed { deed.shakes is none or deed.kind is :favor }
+
+// Any crab can come by any piece, so no promise is impossible to keep from the start.
+claim every piece: Piece {
+  piece.is_starter or any deed: Deed { deed.kind == :blunder(piece) and deed.needs is none }
 }
 
 // What a neighbor who was there thinks of the deed.

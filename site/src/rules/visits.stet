@@ -13,6 +13,15 @@ pub table Tide | label: Str    | caller: Identity | calls_at: Place {
   fifth        | "Last tide"   | :duchess         | :studio
 }
 
+// Each original calls once, at a place where someone can take the crab for them.
+claim every identity: Identity {
+  Tide.all.count(it => it.caller == identity) == if identity == :you { 0 } else { 1 }
+}
+
+claim every tide: Tide {
+  tide.calls_at.host.knows(tide.caller) or tide.calls_at.onlooker.knows(tide.caller)
+}
+
 pub data Visit { tide: Tide, outfit: Outfit, deed: Deed }
 
 // What gave a disguise away: a piece that came loose, or the original in the same room.

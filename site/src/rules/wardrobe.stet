@@ -59,7 +59,13 @@ pub fn Outfit.at(self, slot: Slot) -> Piece? {
 
 pub fn Outfit.has(self, piece: Piece) -> Bool { @at(piece.slot) == piece }
 
-pub fn Outfit.pieces(self) -> List<Piece> { Slot.all.filter_map(slot => @at(slot)) }
+pub fn Outfit.pieces(self) -> List<Piece> {
+  claim every piece: Piece {
+    result.has(piece) == (@head == piece or @back == piece or @claws == piece)
+  }
+
+  Slot.all.filter_map(slot => @at(slot))
+}
 
 // The piece takes the place of whatever was in its slot.
 pub fn Outfit.wearing(self, piece: Piece) -> Outfit {
