@@ -138,6 +138,15 @@ pub Season is StandIn {
       if saved.stand_in() == old choices { result == saved }
     }
 
+    // No choice is dropped or changed to make a save fit. A visit's tide comes from its position.
+    claim if result is some(season) {
+      season.ball_outfit == old choices.ball_outfit
+        and season.visits.size == old choices.visits.size
+        and every i, visit in old choices.visits {
+          season.visits[i].outfit == visit.outfit and season.visits[i].deed == visit.deed
+        }
+    }
+
     var season = Season()
     for visit in choices.visits {
       season.visit(visit.outfit, visit.deed) catch _ { return none }
