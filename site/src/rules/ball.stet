@@ -63,7 +63,12 @@ pub fn hearts(season: Season, identity: Identity, neighbor: Neighbor) -> Int {
   claim result == range_list(0, season.visits.size)
     .sum(at => hearts_from_visit(season, at, identity, neighbor))
 
+  // No deed is worth more than three hearts, which keeps every sum of them small.
+  claim result.abs() <= 3 * season.visits.size
+
   proof visits_add_up(season, identity, neighbor, season.visits.size)
+  prove deeds_of(season, identity, neighbor).size <= 10
+  prove every memory: Memory { -3 <= worth(season, memory) <= 3 }
   deeds_of(season, identity, neighbor).sum(memory => worth(season, memory))
 }
 

@@ -5,6 +5,8 @@ import ./memories { Memory, credit, memories, recall }
 import ./season { Season }
 import ./visits { Visit }
 
+must not panic
+
 // What the witness believes of a visit as the crab leaves it.
 pub fn impression(visit: Visit, witness: Neighbor) -> Memory {
   taken_for = witness.recognize(visit.outfit)

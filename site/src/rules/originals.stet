@@ -5,6 +5,9 @@ import ./memories { Memory, credit, is_in_order, memories }
 import ./season { Season }
 import ./wardrobe { Piece }
 
+// This covers the files that are imported too, which are all the rules but impressions.stet.
+must not panic
+
 // Everything that anyone still credits to this identity.
 pub fn left_with(season: Season, identity: Identity) -> List<Memory> {
   claim is_in_order(result)
