@@ -35,8 +35,8 @@ pub view HowToPlay(on.close) {
     <h3>"Votes and promises"</h3>
     <p>
       "A neighbor votes for you if your own deeds add up to {hearts_for_a_vote} hearts or more. A promise is to wear"
-      " something at the ball. If it has moved to you and you come without that piece, its hearts"
-      " count against you."
+      " something at the ball. If you come without that piece, its hearts count against you with"
+      " each neighbor who knows that you made it."
     </p>
     <h3>"Reading a chart"</h3>
     <p>
