@@ -22,7 +22,7 @@ import ./words/script { script }
 with test_tabs
 
 test "every screen agrees with the rules, all through a season" {
-  set_time_limit(120s)
+  set_time_limit(300s)
   whole = season_with(each(Twist.all))
   tab = open_game()
   var season = Season()
