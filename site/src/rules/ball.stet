@@ -91,6 +91,12 @@ proof fn visits_add_up(season: Season, identity: Identity, neighbor: Neighbor, c
     visits_add_up(season, identity, neighbor, count - 1)
     all = memories(season)
     prove all[..2 * count] == all[..2 * (count - 1)] + [all[2 * count - 2], all[2 * count - 1]]
+
+    // The last visit's two memories are worth just what that visit adds.
+    prove [all[2 * count - 2], all[2 * count - 1]]
+        .filter(it => it.witness == neighbor and it.credited_to() == identity)
+        .sum(memory => worth(season, memory))
+      == hearts_from_visit(season, count - 1, identity, neighbor)
   }
 }
 
