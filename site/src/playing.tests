@@ -23,6 +23,19 @@ pub fn visit(tab: BrowserTab, place: Str, pieces: [Text], deed: Str) {
   tab.click(deed)
 }
 
+// Makes a visit, and goes on past its story.
+pub fn spend_tide(tab: BrowserTab, place: Str, pieces: [Text], deed: Str) {
+  visit(tab, place, pieces, deed)
+  tab.click(css(".onward button"))
+}
+
+pub fn do_four_chores(tab: BrowserTab) {
+  spend_tide(tab, "Bakery", [], "Sweep up the crumbs")
+  spend_tide(tab, "Post Office", [], "Lick the stamps")
+  spend_tide(tab, "Studio", [], "Rinse the brushes")
+  spend_tide(tab, "Bandstand", [], "Turn the pages")
+}
+
 // Plays up to the cloakroom. The outfit of the last visit then wins all six votes.
 pub fn play_five_visits(tab: BrowserTab) {
   visit(tab, "Bakery", admiral_and_diva, "Order the queue into line")

@@ -1,5 +1,5 @@
 import test_tabs { css }
-import ../playing { dress, open_game, play_five_visits }
+import ../playing { do_four_chores, dress, open_game, play_five_visits, spend_tide }
 
 with test_tabs
 
@@ -76,4 +76,18 @@ test "an original is thanked in each witness's own words, and wears what was pro
   for _ in 0..2 { tab.click("Next arrival") }
   expect tab.texts(css(".feeling text")) == ["−3 ♥"] and tab.has_text(css(".fate"), "is shocked")
   expect tab.count(css(".original [data-piece]")) == 0
+}
+
+test "a remark worth no hearts leaves the Duchess with neither thanks nor blame" {
+  tab = open_game()
+  spend_tide(tab, "Tavern", ["Violet frill"], "Wash the glasses")
+  do_four_chores(tab)
+  tab.click("Make your entrance")
+  tab.click("Next arrival")
+  words = "Nobody has thanked or blamed the Duchess for a thing. She is furious."
+  expect tab.texts(css(".about")) == ["Pablo, to the one who washed the glasses 0"]
+  expect tab.texts(css(".fate")) == [words]
+
+  for button in ["Next arrival"; 3][..] + ["On to the vote"] { tab.click(button) }
+  expect tab.texts(css(".epilogue p"))[1] == "{words} 0"
 }
