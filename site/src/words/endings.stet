@@ -27,13 +27,14 @@ pub fn announcement(celebrity: Identity) -> Str {
   }
 }
 
-// What becomes of an original afterward.
+// What becomes of an original afterward. One who is untouched may still have had remarks that are
+// worth no hearts, so the words mustn't deny those.
 pub table afterlife(celebrity: Identity, fate: Fate) -> Str {
   :admiral | :untouched    => "The Admiral tells his story about the lobster pot, twice, and goes home happy."
   :admiral | :adored       => "The Admiral remembers none of it, but it does sound like him. He accepts a medal."
   :admiral | :talked_about => "The Admiral is toasted and challenged to a duel. He gets the two appointments mixed up."
   :admiral | :disgraced    => "The Admiral court-martials himself, finds the evidence overwhelming, and is now a Rear Admiral."
-  :duchess | :untouched    => "The Duchess has not been talked about at all. She is furious."
+  :duchess | :untouched    => "Nobody has thanked or blamed the Duchess for a thing. She is furious."
   :duchess | :adored       => "The Duchess learns that she is kind. She finds it exhausting, but it’s too late now."
   :duchess | :talked_about => "The Duchess is cut dead by half the room and hugged by the rest. She prefers the first half."
   :duchess | :disgraced    => "The Duchess flees the scandal at top speed. She should reach the door by spring."

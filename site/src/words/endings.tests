@@ -1,20 +1,25 @@
 import ../rules/ball { worth }
 import ../rules/citizens { celebrities }
 import ../rules/drawn { drawn_season }
-import ../rules/originals { fate, left_with, reclaimed_from }
+import ../rules/originals { fate, left_with }
 
 const negatives: List<Text> = ["no", "not", "nobody", "none", "nothing", "never", "neither"]
 
 // What a fate's words say didn't happen at the ball.
-type Denial = nothing | thanks_and_blame | all_talk
+type Denial = nothing | thanks_and_blame
 
 // A test can't read English, so any words that have a negative need an answer here.
 fn denial(words: Str) -> Denial {
-  if words.contains("not been talked about") { return :all_talk }
+  if words.contains("Nobody has thanked or blamed") { return :thanks_and_blame }
 
   // These are about the original's own life, before the ball.
-  if words.contains("has never done a thing") or words.contains("never been thanked before") {
-    return :nothing
+  for phrase in [
+    "remembers none",
+    "never done a thing",
+    "never gave",
+    "never been thanked before",
+  ] {
+    if words.contains(phrase) { return :nothing }
   }
 
   plain = " {words.lower_ascii().replace("n’t", " not").replace(".", " ").replace(",", " ")}"
@@ -32,7 +37,6 @@ test "no fate's words deny a remark that's shown" {
       is_true = match denial(afterlife(celebrity, fate(season, celebrity))) {
         :nothing => true
         :thanks_and_blame => remarks.all(it => worth(season, it) == 0)
-        :all_talk => remarks.is_empty() and reclaimed_from(season, celebrity).is_empty()
       }
 
       expect is_true
