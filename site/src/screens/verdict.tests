@@ -1,5 +1,7 @@
-import test_tabs { css }
-import ../playing { admiral_and_diva, dress, go_to_the_vote, open_game, play_five_visits, visit }
+import test_tabs { BrowserTab, css }
+import ../playing {
+  admiral_and_diva, dress, go_to_the_vote, open_game, play_five_visits, spend_tide, visit,
+}
 
 with test_tabs
 
@@ -52,4 +54,24 @@ test "a crab who is never found out has done nothing, as far as anyone knows" {
   go_to_the_vote(tab)
   expect tab.texts(css(".count")) == ["0 of 6 voted for you, and you needed 4."]
   expect tab.is_visible("Nothing. As far as anyone knows, you have never done a thing.")
+}
+
+fn open_with_three_votes() -> BrowserTab {
+  tab = open_game()
+  spend_tide(tab, "Clinic", ["Violet frill"], "Promise to lead the keep-fit")
+  spend_tide(tab, "Bandstand", ["Staghorn"], "Promise to sing at the ball")
+  spend_tide(tab, "Studio", ["Violet frill"], "Declare him a genius")
+  spend_tide(tab, "Post Office", [], "Lick the stamps")
+  spend_tide(tab, "Tavern", [], "Wash the glasses")
+  dress(tab, ["Violet frill", "Pom-poms"])
+  go_to_the_vote(tab)
+  tab
+}
+
+test "a screen reader is told who voted which way" {
+  tab = open_with_three_votes()
+  expect tab.texts(css("[aria-label=Ballots] li")) == [
+    "Polly Aye +2", "Otto Nay +1", "Maureen Nay +1", "Pablo Aye +2", "Shelley Nay −1",
+    "Finn Aye +4",
+  ]
 }
