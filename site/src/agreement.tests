@@ -210,7 +210,18 @@ fn check_verdict(tab: BrowserTab, season: Season) {
   expect tab.texts(css(".score")) == Neighbor.all.map(it => "{signed(hearts(season, :you, it))} ♥")
   expect tab.texts(css(".epilogue p"))
     == celebrities.map(it => "{afterlife(it, fate(season, it))} {signed(reputation(season, it))}")
+  check_spoken_ballots(tab)
   check_remarks(tab, season, :you)
+}
+
+// A screen reader is told each ballot that's in the picture, once and in the same order.
+fn check_spoken_ballots(tab: BrowserTab) {
+  names = tab.texts(css(".name-tag"))
+  (words, scores) = (tab.texts(css(".word")), tab.texts(css(".score")))
+  ballots = "[aria-label=Ballots] li:not([role=img] *, [aria-hidden=true], [aria-hidden=true] *)"
+  expect tab.texts(css(ballots)).map(it => "{it} ♥")
+    == List.filled_by(6, i => "{names[i]} {words[i]} {scores[i]}")
+  expect tab.count(css("{ballots} [aria-label=hearts]")) == 6
 }
 
 fn ballot(is_aye: Bool) -> Text {
