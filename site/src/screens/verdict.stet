@@ -35,6 +35,7 @@ pub view Verdict(outfit: Outfit) {
         <p class="count">
           "{votes(game.season)} of {Neighbor.all.size} voted for you, and you needed {votes_for_an_invitation}."
         </p>
+        <SpokenBallots/>
         <p>{last_word(@result)}</p>
       </article>
       <Epilogue/>
@@ -76,11 +77,25 @@ view Ballot(neighbor: Neighbor) {
   <g class="ballot" class.aye={@is_aye} style.animation-delay="{200 * Int(neighbor)}ms">
     <path d="M0 60 V112"/>
     <rect x="-58" y="-6" width="116" height="88" rx="12"/>
-    <text class="word" y="38">
-      if @is_aye { "Aye" } else { "Nay" }
-    </text>
+    <text class="word" y="38">{aye_or_nay(@is_aye)}</text>
     <text class="score" y="68">"{signed(hearts(game.season, :you, neighbor))} ♥"</text>
   </g>
+}
+
+// A screen reader is given the picture as one image, and so misses the ballots in it.
+view SpokenBallots() {
+  <ul class="sr-only" aria-label="Ballots">
+    for neighbor in Neighbor.all {
+      <li>
+        "{neighbor.label} {aye_or_nay(votes_for_you(game.season, neighbor))} "
+        <Hearts count={hearts(game.season, :you, neighbor)}/>
+      </li>
+    }
+  </ul>
+}
+
+fn aye_or_nay(is_aye: Bool) -> Str {
+  if is_aye { "Aye" } else { "Nay" }
 }
 
 view Confetti() {
