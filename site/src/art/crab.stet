@@ -31,9 +31,9 @@ pub view Crab(outfit: Outfit, loose: Slot? = none, is_dismayed: Bool = false) {
       transform="translate(0 -6)"
     />
     if is_dismayed {
-      <path fill="none" d="M-11 -33 Q0 -43 11 -33"/>
+      <path class="frown" fill="none" d="M-11 -33 Q0 -43 11 -33"/>
     } else if loose is none {
-      <path fill="none" d="M-11 -40 Q0 -30 11 -40"/>
+      <path class="smile" fill="none" d="M-11 -40 Q0 -30 11 -40"/>
     } else {
       <ellipse fill="#7a3b45" cy="-35" rx="7" ry="8"/>
     }

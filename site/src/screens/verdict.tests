@@ -75,3 +75,27 @@ test "a screen reader is told who voted which way" {
     "Finn Aye +4",
   ]
 }
+
+test "a crab who is turned away is dismayed, with no dance and no confetti" {
+  tab = open_with_three_votes()
+  expect tab.texts(css(".count")) == ["3 of 6 voted for you, and you needed 4."]
+  expect tab.count(css(".stage .frown")) == 1 and tab.count(css(".stage .smile")) == 0
+  expect tab.count(css(".dancing")) == 0 and tab.count(css(".confetti")) == 0
+}
+
+test "a crab with four, five or six votes smiles, and dances in confetti" {
+  outfits: List<(List<Text>, Int)> = [
+    ([], 4),
+    (["Fire sponge", "Staghorn"], 5),
+    (["Fire sponge", "Staghorn", "Vent stones"], 6),
+  ]
+
+  (pieces, ayes) = each(outfits)
+  tab = open_game()
+  play_five_visits(tab)
+  dress(tab, pieces)
+  go_to_the_vote(tab)
+  expect tab.texts(css(".count")) == ["{ayes} of 6 voted for you, and you needed 4."]
+  expect tab.count(css(".stage .frown")) == 0 and tab.count(css(".stage .smile")) == 1
+  expect tab.count(css(".dancing .crab")) == 1 and tab.count(css(".confetti")) > 0
+}
