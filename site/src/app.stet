@@ -13,6 +13,9 @@ import ./screens/verdict { Verdict }
 // No handler, however it's added, can save without checking that its tab is up to date.
 claim never uses Storage.set except [game.change]
 
+// Nor can one start over unless the player has agreed to it.
+claim before game.start_over() { dialog.confirm returned true }
+
 view Page() {
   <main class="light reef">
     if game.has_begun {

@@ -2,6 +2,7 @@
 // it here, and change it only through these functions.
 import json { Json }
 import storage
+import widgets/dialog
 import ./rules/citizens { celebrities }
 import ./rules/deeds { Deed, Place }
 import ./rules/season { Season }
@@ -83,4 +84,9 @@ pub fn turn_back() {
   })
 }
 
-pub fn start_over() { change(it => it = Progress { has_begun: true }) }
+pub fn ask_to_start_over() {
+  detail = "The reef will forget everything that you did."
+  if await dialog.confirm("Start a new season?", detail, accept: "New season") { start_over() }
+}
+
+fn start_over() { change(it => it = Progress { has_begun: true }) }

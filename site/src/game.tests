@@ -117,6 +117,7 @@ test "Play again in a tab that was left at the vote doesn't erase a newer season
   newer = play(perfect_moves[..3])
   save_unheard(tab, Progress { has_begun: true, season: newer })
   tab.click("Play again")
+  tab.click("New season")
   expect saved_season(tab) == newer and tab.is_visible("Tide 4 of 5")
 }
 
@@ -158,6 +159,7 @@ test "a press in a tab that's out of date changes nothing, and brings the tab up
   tab.visit("/")
   save_unheard(tab, newer)
   tab.click(control)
+  if control == "Play again" { tab.click("New season") }
   expect tab.stored(:local, key) == json.encode(newer)
 
   caught_up = tab.screen()

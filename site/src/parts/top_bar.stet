@@ -1,6 +1,5 @@
 // The bar above every screen: how far the season has got, and the buttons that are always there.
 import icons { Icon }
-import widgets/dialog
 import ../art/cast { IdentityPortrait }
 import ../game
 import ../rules/visits { Tide }
@@ -33,7 +32,7 @@ pub view TopBar() {
         <Icon name={icons.undo_2}/>
         <span>"Turn back"</span>
       </button>
-      <button class="ghost" disabled={@is_new} on.click={await ask_to_start_over()}>
+      <button class="ghost" disabled={@is_new} on.click={await game.ask_to_start_over()}>
         <Icon name={icons.rotate_ccw}/>
         <span>"Start over"</span>
       </button>
@@ -58,9 +57,4 @@ view Tides() {
       "Ball"
     </li>
   </ol>
-}
-
-fn ask_to_start_over() {
-  detail = "The reef will forget everything that you did."
-  if await dialog.confirm("Start a new season?", detail, accept: "New season") { game.start_over() }
 }

@@ -41,7 +41,7 @@ pub view Verdict(outfit: Outfit) {
       <Epilogue/>
       <div class="buttons">
         <button on.click={game.turn_back()}>"Try another outfit"</button>
-        <button class="primary" on.click={game.start_over()}>"Play again"</button>
+        <button class="primary" on.click={await game.ask_to_start_over()}>"Play again"</button>
       </div>
     </div>
     <section class="below">

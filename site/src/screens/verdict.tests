@@ -13,6 +13,7 @@ test "six votes make the crab the guest of honor, and then it can play again" {
   expect tab.texts(css(".count")) == ["6 of 6 voted for you, and you needed 4."]
 
   tab.click("Play again")
+  tab.click("New season")
   expect tab.is_checked("Bare head") and not tab.is_disabled("Sweep up the crumbs")
 }
 
@@ -98,4 +99,20 @@ test "a crab with four, five or six votes smiles, and dances in confetti" {
   expect tab.texts(css(".count")) == ["{ayes} of 6 voted for you, and you needed 4."]
   expect tab.count(css(".stage .frown")) == 0 and tab.count(css(".stage .smile")) == 1
   expect tab.count(css(".dancing .crab")) == 1 and tab.count(css(".confetti")) > 0
+}
+
+test "Play again asks first, and declining changes nothing" {
+  tab = open_with_three_votes()
+  vote = tab.screen()
+  tab.click("Play again")
+  expect tab.is_visible("Start a new season?")
+  if each(false, true) { tab.press("escape") } else { tab.click("Cancel") }
+  expect tab.screen() == vote
+  tab.reload()
+  expect tab.screen() == vote
+
+  tab.click("Play again")
+  tab.click("New season")
+  expect tab.is_visible("Tide 1 of 5") and tab.is_disabled("Turn back")
+  expect tab.is_focused(css("h2"))
 }
