@@ -176,6 +176,20 @@ test "a tab that's out of date can't start over, even once it has asked" {
   expect saved_season(tab) == five_chores() and tab.is_visible("Make your entrance")
 }
 
+test "a yes to Play again doesn't erase a season that was begun while it asked" {
+  first = open_game()
+  play_five_visits(first)
+  go_to_the_vote(first)
+  first.click("Play again")
+
+  second = open_tab("/")
+  second.click("Play again")
+  second.click("New season")
+  visit(second, "Bakery", [], "Sweep up the crumbs")
+  first.click("New season")
+  expect saved_season(first) == play([(bare, :sweep_crumbs)])
+}
+
 test "the game can still be played when nothing can be saved" {
   tab = open_game()
   tab.set_storage_full(true)
