@@ -190,6 +190,23 @@ test "a yes to Play again doesn't erase a season that was begun while it asked" 
   expect saved_season(first) == play([(bare, :sweep_crumbs)])
 }
 
+test "a yes erases the season that it was asked about, and no other" {
+  finished = rehearse(play(perfect_moves), hatted)
+  asked_about = Progress { has_begun: true, season: finished, arrivals_seen: 5 }
+  meanwhile = Progress {
+    ..asked_about,
+    season: each(finished, play(perfect_moves), rehearse(five_chores(), bare)),
+  }
+
+  tab = open_blank_tab()
+  tab.store(:local, key, json.encode(asked_about))
+  tab.visit("/")
+  tab.click(each("Start over", "Play again"))
+  tab.store(:local, key, json.encode(meanwhile), is_heard: each(false, true))
+  tab.click("New season")
+  expect saved_season(tab) == if meanwhile == asked_about { Season() } else { meanwhile.season }
+}
+
 test "the game can still be played when nothing can be saved" {
   tab = open_game()
   tab.set_storage_full(true)
