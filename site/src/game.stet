@@ -84,9 +84,13 @@ pub fn turn_back() {
   })
 }
 
+// Another tab can play on while the question is open, and a yes is only for the season that it was
+// asked about.
 pub fn ask_to_start_over() {
+  asked_about = copy @season
   detail = "The reef will forget everything that you did."
-  if await dialog.confirm("Start a new season?", detail, accept: "New season") { start_over() }
+  is_agreed = await dialog.confirm("Start a new season?", detail, accept: "New season")
+  if is_agreed and @season == asked_about { start_over() }
 }
 
 fn start_over() { change(it => it = Progress { has_begun: true }) }
