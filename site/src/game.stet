@@ -22,6 +22,7 @@ Progress is Json
 
 live saved = storage.slot("mistaken-for-the-admiral", Progress {})
 
+pub live is_save_unreadable = @saved.is_unreadable
 pub live has_begun = @saved.value.has_begun
 pub live season = @saved.value.season
 pub live place = @saved.value.place

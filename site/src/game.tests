@@ -12,6 +12,7 @@ import ./words/names { signed }
 with test_tabs
 
 const key = "mistaken-for-the-admiral"
+const notice = "Your saved game couldn’t be read, so this is a new season."
 const hatted = Outfit { head: :fire_sponge }
 
 test "a reload keeps the outfit, the place and the story that's being read" {
@@ -67,8 +68,55 @@ test "a save is refused for a piece in the wrong slot, a piece never owned, or a
   expect forged != honest
   tab.store(:local, key, forged)
   tab.reload()
+  expect tab.is_visible(notice)
   tab.click("Get dressed")
   expect tab.is_disabled("Turn back")
+}
+
+fn open_save(text: Str) -> BrowserTab {
+  tab = open_blank_tab()
+  tab.store(:local, key, text)
+  tab.visit("/")
+  tab
+}
+
+test "the title has no notice when there's no save, or one that can be read" {
+  tab = if each(false, true) { open_save(json.encode(Progress {})) } else { open_tab("/") }
+  expect tab.is_visible("Get dressed") and not tab.is_visible(notice)
+  tab.reload()
+  expect tab.is_visible("Get dressed") and not tab.is_visible(notice)
+}
+
+test "the title says that a save couldn't be read, until the player gets dressed" {
+  honest = json.encode(Progress { has_begun: true, season: play([(bare, :sweep_crumbs)]) })
+  unreadable: List<Text> = [`{`, "", "null", honest.replace("sweep_crumbs", "order_queue")]
+  tab = open_save(each(unreadable))
+  expect tab.is_visible(notice)
+  tab.reload()
+  expect tab.is_visible(notice)
+
+  tab.click("Get dressed")
+  expect not tab.is_visible(notice)
+  tab.reload()
+  expect tab.is_visible("Tide 1 of 5") and not tab.is_visible(notice)
+}
+
+test "Get dressed under the notice doesn't erase a season that another tab has begun" {
+  tab = open_save(`{`)
+  save_unheard(tab, Progress { has_begun: true, season: five_chores() })
+  tab.click("Get dressed")
+  expect saved_season(tab) == five_chores() and tab.is_visible("Make your entrance")
+}
+
+test "a save that an earlier build wrote still opens" {
+  tab = open_save(
+    `{"has_begun":true,"season":{"visits":[`
+      + `{"tide":"first","outfit":{"head":"fire_sponge"},"deed":"order_queue"},`
+      + `{"tide":"second","outfit":{"head":"fire_sponge"},"deed":"climb_cake"}]},`
+      + `"place":"bakery","outfit":{"head":"sugar_kelp"},"is_reading":false,"arrivals_seen":0}`
+  )
+  expect tab.is_visible("Tide 3 of 5") and tab.is_checked("Sugar kelp")
+  expect tab.texts(css(".standing"))[..2] == ["Polly +2", "Otto −2"]
 }
 
 // Saves a game as another tab would, before this one has had time to hear of it.
@@ -154,9 +202,7 @@ test "a press in a tab that's out of date changes nothing, and brings the tab up
   set_time_limit(120s)
   (shown, control) = each(every_control())
   newer = each(moved_on(shown))
-  tab = open_blank_tab()
-  tab.store(:local, key, json.encode(shown))
-  tab.visit("/")
+  tab = open_save(json.encode(shown))
   save_unheard(tab, newer)
   tab.click(control)
   if control == "Play again" { tab.click("New season") }
@@ -198,9 +244,7 @@ test "a yes erases the season that it was asked about, and no other" {
     season: each(finished, play(perfect_moves), rehearse(five_chores(), bare)),
   }
 
-  tab = open_blank_tab()
-  tab.store(:local, key, json.encode(asked_about))
-  tab.visit("/")
+  tab = open_save(json.encode(asked_about))
   tab.click(each("Start over", "Play again"))
   tab.store(:local, key, json.encode(meanwhile), is_heard: each(false, true))
   tab.click("New season")

@@ -23,6 +23,7 @@ h1 {
   color: var(--gold);
 }
 
+.lost-save { margin: 0; font-weight: 700; text-align: center; }
 .poster { width: 100%; }
 
 button {

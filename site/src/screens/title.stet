@@ -29,6 +29,11 @@ pub view Title() {
     <p class="tagline">
       "You are a small beige crab, and you want an invitation to the Reef Ball."
     </p>
+    if game.is_save_unreadable {
+      <p class="paper lost-save" role="alert">
+        "Your saved game couldn’t be read, so this is a new season."
+      </p>
+    }
     <div class="poster"><Room place={parade[@shown].0} outfit={parade[@shown].1}/></div>
     <button class="primary" on.click={game.begin()}>
       "Get dressed" <Icon name={icons.arrow_right}/>
