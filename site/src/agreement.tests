@@ -15,6 +15,7 @@ import ./rules/originals { fate, left_with, pieces_owed, reclaimed_from }
 import ./rules/season { Season }
 import ./rules/visits { Visit }
 import ./rules/wardrobe { Outfit, Piece }
+import ./rules/warnings { warnings }
 import ./words/endings { afterlife, headline }
 import ./words/names { capitalized, caption, seeming, signed }
 import ./words/script { script }
@@ -86,6 +87,9 @@ fn check_opinions(tab: BrowserTab, season: Season, neighbor: Neighbor) {
 // What a card should say is found by doing its deed, in a copy of the season.
 fn check_card(tab: BrowserTab, season: Season, outfit: Outfit, deed: Deed) {
   card = "[data-deed={deed.name}]"
+  visit = Visit { tide: season.tide() else panic("it's time for the ball"), outfit, deed }
+  expect tab.count(css("{card} .warning")) == warnings(season, visit).size
+
   var next = copy season
   next.visit(outfit, deed) catch _ {
     expect tab.is_disabled(css(card)) and tab.count(css("{card} .payee")) == 0

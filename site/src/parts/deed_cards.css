@@ -65,6 +65,7 @@
 .payee { color: var(--faded); }
 .yours { font-weight: 700; color: var(--ink); }
 .small-print { margin-top: 0.2rem; font-style: italic; color: var(--faded); }
+.warning { font-weight: 700; color: #b3261e; }
 
 mark {
   display: table;

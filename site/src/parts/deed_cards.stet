@@ -5,6 +5,7 @@ import ../rules/citizens { Neighbor }
 import ../rules/deeds { Deed, Place }
 import ../rules/impressions { impression }
 import ../rules/visits { Tide, Visit }
+import ../rules/warnings { Warning, warnings }
 import ../words/names { caption }
 import ../words/script { script }
 import ./heart_count { Hearts }
@@ -38,6 +39,9 @@ view Card(visit: Visit) {
         <Forecast visit={visit} witness={witness} is_open={@is_open}/>
       }
       if small_print(@deed) is some(words) { <span class="small-print">{words}</span> }
+      for words in warnings(game.season, visit).map(warning_words) {
+        <span class="warning">{words}</span>
+      }
     </span>
   </button>
 }
@@ -69,5 +73,13 @@ fn small_print(deed: Deed) -> Text? {
     :promise(owed) => "Promise: wear the {owed.label.lower_ascii()} at the ball"
     :blunder(loot) => "Blunder: you keep the {loot.label.lower_ascii()}"
     :favor => "Shakes loose what’s on your {(try deed.shakes).name}"
+  }
+}
+
+fn warning_words(warning: Warning) -> Text {
+  match warning {
+    :not_owned_yet => "You don’t have it yet."
+    :too_late => "You can’t get it in time."
+    :clashes_with(piece) => "Clashes with the {piece.label.lower_ascii()}, promised earlier."
   }
 }

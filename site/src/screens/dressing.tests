@@ -1,5 +1,5 @@
 import test_tabs { BrowserTab, css }
-import ../playing { admiral_and_diva, dress, go_to, open_game, visit }
+import ../playing { admiral_and_diva, do_four_chores, dress, go_to, open_game, spend_tide, visit }
 import ../rules/deeds { Deed }
 import ../rules/wardrobe { Piece }
 
@@ -155,5 +155,85 @@ test "a screen reader is told all that's written on every card" {
   for deed in Deed.all {
     go_to(tab, deed.place.label)
     expect spoken(tab, deed).sorted() == tab.texts(css("[data-deed={deed.name}] > *")).sorted()
+  }
+}
+
+fn warnings_on(tab: BrowserTab, deed: Deed) -> List<Text> {
+  tab.texts(css("[data-deed={deed.name}] .warning"))
+}
+
+test "an open promise warns of a piece that isn't owned, and can be made all the same" {
+  tab = open_game()
+  expect tab.is_disabled("Promise to model her icing") and tab.count(css(".warning")) == 0
+  dress(tab, ["Violet frill"])
+  expect warnings_on(tab, :model_icing) == ["You don’t have it yet."]
+
+  do_four_chores(tab)
+  go_to(tab, "Bakery")
+  dress(tab, ["Violet frill"])
+  expect warnings_on(tab, :model_icing) == ["You can’t get it in time."]
+  tab.click("Promise to model her icing")
+  expect tab.texts(css("h2")) == ["Promise to model her icing"]
+}
+
+test "a promise has no warning on any tide after its piece is come by" {
+  tab = open_game()
+  for (place, deed) in [
+    ("Bakery", "Climb the wedding cake"),
+    ("Post Office", "Lick the stamps"),
+    ("Studio", "Rinse the brushes"),
+    ("Bandstand", "Turn the pages"),
+  ] {
+    spend_tide(tab, place, [], deed)
+    go_to(tab, "Bakery")
+    dress(tab, ["Violet frill"])
+    expect tab.is_enabled("Promise to model her icing") and tab.count(css(".warning")) == 0
+  }
+}
+
+fn open_with_two_warnings() -> BrowserTab {
+  tab = open_game()
+  spend_tide(tab, "Tavern", ["Violet frill"], "Promise to conduct her wedding")
+  go_to(tab, "Bakery")
+  tab
+}
+
+test "a clash comes second, a screen reader is told both warnings, and turning back clears one" {
+  tab = open_with_two_warnings()
+  both: List<Text> = ["You don’t have it yet.", "Clashes with the tube sponge, promised earlier."]
+  expect warnings_on(tab, :model_icing) == both
+  expect spoken(tab, :model_icing).join(" ").ends_with(both.join(" "))
+
+  tab.click("Turn back")
+  go_to(tab, "Bakery")
+  expect warnings_on(tab, :model_icing) == ["You don’t have it yet."]
+}
+
+test "a promise clashes only with one for the same slot" {
+  tab = open_game()
+  spend_tide(tab, "Post Office", ["Fire sponge"], "Promise to escort the mail")
+  go_to(tab, "Bandstand")
+  dress(tab, ["Staghorn"])
+  expect warnings_on(tab, :sing_aria) == ["Clashes with the staghorn, promised earlier."]
+
+  go_to(tab, "Clinic")
+  dress(tab, ["Violet frill"])
+  expect tab.is_enabled("Promise to lead the keep-fit") and tab.count(css(".warning")) == 0
+}
+
+test "warnings stay inside their card, down to 320 pixels" {
+  set_time_limit(120s)
+  tab = open_with_two_warnings()
+
+  // The cards are at their narrowest once a second column fits.
+  for width in [320, 340, 1280] {
+    tab.resize(width, 700)
+    card = tab.bounding_box("Promise to model her icing")
+    lines = tab.bounding_boxes(css(".warning"))
+    expect lines.size == 2 and not tab.overflows_horizontally(css("html, .deed, .warning"))
+    for line in lines {
+      expect card.x <= line.x and line.x + line.width <= card.x + card.width
+      expect line.y + line.height <= card.y + card.height
+    }
   }
 }
