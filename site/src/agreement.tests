@@ -26,7 +26,7 @@ test "every screen agrees with the rules, all through a season" {
   set_time_limit(300s)
   whole = season_with(each(Twist.all))
   tab = open_game()
-  var season = Season()
+  var season = Season(whole.ball)
   for visit in whole.visits {
     go_to(tab, visit.deed.place.label)
     change_into(tab, visit.outfit)
@@ -67,7 +67,7 @@ fn check_standings(tab: BrowserTab, season: Season, visit: Visit) {
     == Place.all.filter(it => votes_for_you(season, it.host)).map(it => "{it.label}")
   expect tab.has_text(css(".goal"), "Votes so far: {votes(season)}.")
   expect tab.has_text(css(".outlook"), "is about to walk in")
-    == (visit.tide.calls_at == visit.deed.place)
+    == (season.ball.calls_at(visit.tide) == visit.deed.place)
   for witness in witnesses {
     check_opinions(tab, season, witness)
     closest = seeming(witness.recognize(visit.outfit))
@@ -116,8 +116,8 @@ fn check_story(tab: BrowserTab, season: Season, visit: Visit) {
   expect tab.texts(css(".thought:has(.stamp) .ribbon-text"))
     == found_out.map(it => "{caption(it.taken_for)}")
   expect tab.count(css(".stamp")) == found_out.size
-  expect tab.texts(css(".twist")) == mishaps(visit)
-  expect (tab.count(css(".caller")) == 1) == (visit.tide.calls_at == visit.deed.place)
+  expect tab.texts(css(".twist")) == mishaps(season, visit)
+  expect (tab.count(css(".caller")) == 1) == (season.ball.calls_at(visit.tide) == visit.deed.place)
   expect (tab.count(css(".loose")) > 0) == (visit.loose_slot() is not none)
 
   for witness in visit.deed.place.witnesses() {
@@ -128,14 +128,14 @@ fn check_story(tab: BrowserTab, season: Season, visit: Visit) {
   }
 }
 
-fn mishaps(visit: Visit) -> List<Text> {
+fn mishaps(season: Season, visit: Visit) -> List<Text> {
   var told = List<Text>()
   for piece in visit.outfit.pieces().filter(it => visit.deed.shakes == it.slot) {
     told.push("Off with the {piece.label.lower_ascii()}! You scramble back into costume.")
   }
 
-  if visit.tide.calls_at == visit.deed.place {
-    told.push("Just then, {visit.tide.caller.label} walks in. The real one.")
+  if season.ball.calls_at(visit.tide) == visit.deed.place {
+    told.push("Just then, {season.ball.caller(visit.tide).label} walks in. The real one.")
   }
 
   told

@@ -10,7 +10,7 @@ import ./rules/wardrobe { Outfit, Piece, Slot }
 
 data Progress {
   has_begun: Bool = false,
-  season: Season = Season(),
+  season: Season = Season(:reef),
   place: Place = :bakery,
   outfit: Outfit = Outfit {},
   // Whether the story of the latest visit is still on the screen.
@@ -25,6 +25,7 @@ live saved = storage.slot("mistaken-for-the-admiral", Progress {})
 pub live is_save_unreadable = @saved.is_unreadable
 pub live has_begun = @saved.value.has_begun
 pub live season = @saved.value.season
+pub live ball = @season.ball
 pub live place = @saved.value.place
 pub live outfit = @season.wearable(@saved.value.outfit)
 

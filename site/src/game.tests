@@ -248,7 +248,8 @@ test "a yes erases the season that it was asked about, and no other" {
   tab.click(each("Start over", "Play again"))
   tab.store(:local, key, json.encode(meanwhile), is_heard: each(false, true))
   tab.click("New season")
-  expect saved_season(tab) == if meanwhile == asked_about { Season() } else { meanwhile.season }
+  expect saved_season(tab)
+    == if meanwhile == asked_about { Season(:reef) } else { meanwhile.season }
 }
 
 test "the game can still be played when nothing can be saved" {
@@ -261,7 +262,7 @@ test "the game can still be played when nothing can be saved" {
 
 // A whole season of choices at random, of which the rules refuse most.
 fn random_season(seed: u64) -> Season {
-  var dice = random.new(seed), played = Season()
+  var dice = random.new(seed), played = Season(:reef)
   while played.ball_outfit is none {
     var worn = Outfit {}
     for _ in 0..4 {

@@ -1,10 +1,11 @@
 // The things to do in a place, each with what would come of it.
 import ../art/cast { IdentityPortrait }
 import ../game
+import ../rules/calendar { Tide }
 import ../rules/citizens { Neighbor }
 import ../rules/deeds { Deed, Place }
 import ../rules/impressions { impression }
-import ../rules/visits { Tide, Visit }
+import ../rules/visits { Visit }
 import ../rules/warnings { Warning, warnings }
 import ../words/names { caption }
 import ../words/script { script }
@@ -47,7 +48,7 @@ view Card(visit: Visit) {
 }
 
 view Forecast(visit: Visit, witness: Neighbor, is_open: Bool) {
-  live memory = impression(visit, witness)
+  live memory = impression(game.ball, visit, witness)
   live payee = @memory.credited_to()
 
   <span class="forecast">

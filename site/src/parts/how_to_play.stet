@@ -1,7 +1,7 @@
 // The rules, in the player's words.
 import widgets/dialog
 import ../rules/ball { hearts_for_a_vote, votes_for_an_invitation }
-import ../rules/visits { Tide }
+import ../rules/calendar { Ball, Tide }
 import ../rules/wardrobe { Piece }
 import ../words/traits { where_to_find }
 
@@ -22,7 +22,7 @@ pub view Basics() {
   </ol>
 }
 
-pub view HowToPlay(on.close) {
+pub view HowToPlay(ball: Ball, on.close) {
   <dialog.Dialog class="notes" aria-label="How to play" on.close={on.close()}>
     <h2 tabindex="-1" autofocus>"How to play"</h2>
     <Basics/>
@@ -46,7 +46,7 @@ pub view HowToPlay(on.close) {
     </p>
     <h3>"Where the originals will be"</h3>
     <ul>
-      for tide in Tide.all { <li>{timetable_entry(tide)}</li> }
+      for tide in Tide.all { <li>{timetable_entry(ball, tide)}</li> }
     </ul>
     <h3>"Where the locked pieces are"</h3>
     <ul>
@@ -60,6 +60,6 @@ pub view HowToPlay(on.close) {
   </dialog.Dialog>
 }
 
-pub fn timetable_entry(tide: Tide) -> Text {
-  "{tide.label}: {tide.caller.label} calls at the {tide.calls_at.label}"
+pub fn timetable_entry(ball: Ball, tide: Tide) -> Text {
+  "{tide.label}: {ball.caller(tide).label} calls at the {ball.calls_at(tide).label}"
 }

@@ -4,8 +4,8 @@ import widgets/tabs
 import ../art/cast { IdentityPortrait, NeighborPortrait }
 import ../game
 import ../rules/ball { hearts, votes_for_you }
+import ../rules/calendar { Tide }
 import ../rules/deeds { Place }
-import ../rules/visits { Tide }
 import ../words/names { capitalized }
 import ./heart_count { Hearts }
 
@@ -30,9 +30,10 @@ pub view PlaceTabs(tide: Tide) {
       if votes_for_you(game.season, place.host) {
         <Icon name={icons.check} class="vote" role="img" aria-label="would vote for you"/>
       }
-      if place == tide.calls_at {
-        <span class="expected" data-tip="{capitalized(tide.caller.label)} calls here on this tide">
-          <IdentityPortrait identity={tide.caller}/>
+      if place == game.ball.calls_at(tide) {
+        caller = game.ball.caller(tide)
+        <span class="expected" data-tip="{capitalized(caller.label)} calls here on this tide">
+          <IdentityPortrait identity={caller}/>
         </span>
       }
     }

@@ -2,6 +2,7 @@
 import ../art/cast { IdentityFigure, NeighborFigure }
 import ../art/crab { Crab }
 import ../art/scenery { Scenery }
+import ../rules/calendar { Ball }
 import ../rules/citizens { Identity, Neighbor }
 import ../rules/deeds { Place }
 import ../rules/visits { Visit }
@@ -17,15 +18,15 @@ pub view Room(place: Place, outfit: Outfit) {
 }
 
 // The room just after a deed.
-pub view Aftermath(visit: Visit) {
+pub view Aftermath(ball: Ball, visit: Visit) {
   live place = visit.deed.place
-  live has_caller = visit.tide.calls_at == @place
-  live undeceived = @place.witnesses().filter(it => visit.evidence_for(it) is not none)
+  live has_caller = ball.calls_at(visit.tide) == @place
+  live undeceived = @place.witnesses().filter(it => visit.evidence_for(ball, it) is not none)
 
   <Setting place={@place}>
     if @has_caller {
       <g transform="translate(580 366)">
-        <g class="entering caller"><IdentityFigure identity={visit.tide.caller}/></g>
+        <g class="entering caller"><IdentityFigure identity={ball.caller(visit.tide)}/></g>
       </g>
     }
     <g transform={if @has_caller { "translate(360 372)" } else { "translate(450 372) scale(1.1)" }}>

@@ -2,7 +2,7 @@
 import icons { Icon }
 import ../art/cast { IdentityPortrait }
 import ../game
-import ../rules/visits { Tide }
+import ../rules/calendar { Tide }
 import ./gossip { Gossip }
 import ./how_to_play { HowToPlay, timetable_entry }
 
@@ -39,7 +39,9 @@ pub view TopBar() {
     </div>
   </header>
   if @is_gossip_open { <Gossip on.close={@is_gossip_open = false}/> }
-  if @is_help_open { <HowToPlay on.close={@is_help_open = false}/> }
+  if @is_help_open {
+    <HowToPlay ball={game.ball} on.close={@is_help_open = false}/>
+  }
 }
 
 view Tides() {
@@ -47,10 +49,10 @@ view Tides() {
     for tide in Tide.all {
       <li
         aria-current={if game.current_tide == tide { "step" } else { "false" }}
-        data-tip={timetable_entry(tide)}
+        data-tip={timetable_entry(game.ball, tide)}
       >
-        <IdentityPortrait identity={tide.caller}/>
-        <span class="sr-only">{timetable_entry(tide)}</span>
+        <IdentityPortrait identity={game.ball.caller(tide)}/>
+        <span class="sr-only">{timetable_entry(game.ball, tide)}</span>
       </li>
     }
     <li class="ball" aria-current={if game.current_tide is none { "step" } else { "false" }}>

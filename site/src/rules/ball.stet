@@ -148,7 +148,7 @@ pub fn ending(season: Season) -> Ending {
 pub fn rehearse(take season: Season, outfit: Outfit) -> Season {
   spec is_time = old season.visits.size == 5 and old season.ball_outfit is none
   spec can_enter = is_time and old season.wearable(outfit) == outfit
-  claim result.visits == old season.visits
+  claim result.ball == old season.ball and result.visits == old season.visits
   claim result.ball_outfit == if can_enter { outfit } else { old season.ball_outfit }
 
   season.enter_ball(outfit) catch _ {}

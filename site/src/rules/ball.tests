@@ -67,5 +67,5 @@ fn most_honest_votes(season: Season, deeds: [Deed]) -> Int {
 }
 
 test "a crab who never dresses up can't get in" {
-  expect most_honest_votes(Season(), Deed.all.filter(deed => deed.needs is none)) == 3
+  expect most_honest_votes(Season(:reef), Deed.all.filter(deed => deed.needs is none)) == 3
 }

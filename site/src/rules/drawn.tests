@@ -73,7 +73,7 @@ fn is_held_by_onlooker_alone(host: Memory, onlooker: Memory) -> Bool {
 // A whole season, ball and all. Any can be drawn, but those that go back to a place or an outfit
 // are likelier, since little happens in the others.
 pub fn drawn_season(seed: Int) -> Season {
-  var dice = random.new(u64(seed)), played = Season()
+  var dice = random.new(u64(seed)), played = Season(:reef)
   while played.ball_outfit is none {
     worn = drawn_outfit(edit dice, played)
     if played.tide() is none {

@@ -1,5 +1,6 @@
 // What one visit does to a witness's mind. A deed's card tells this beforehand, and the story of
 // the visit tells it afterward.
+import ./calendar { Ball }
 import ./citizens { Neighbor }
 import ./memories { Memory, credit, memories, recall }
 import ./season { Season }
@@ -8,9 +9,9 @@ import ./visits { Visit }
 must not panic
 
 // What the witness believes of a visit as the crab leaves it.
-pub fn impression(visit: Visit, witness: Neighbor) -> Memory {
+pub fn impression(ball: Ball, visit: Visit, witness: Neighbor) -> Memory {
   taken_for = witness.recognize(visit.outfit)
-  evidence = visit.evidence_for(witness)
+  evidence = visit.evidence_for(ball, witness)
   Memory { tide: visit.tide, witness, deed: visit.deed, taken_for, evidence }
 }
 
@@ -19,16 +20,16 @@ pub proof fn impressions_come_true(season: Season, witness: Neighbor) {
   require season.ball_outfit is none and season.visits.size > 0
 
   spec latest = season.visits.size - 1
-  claim impression(season.visits[latest], witness) == recall(season, latest, witness)
+  claim impression(season.ball, season.visits[latest], witness) == recall(season, latest, witness)
 }
 
 // The witness's memory of the visit, after those of any earlier deeds that its evidence moved.
 pub fn news(season: Season, visit: Visit, witness: Neighbor) -> List<Memory> {
-  memories(season).filter(it => it.witness == witness and is_news(it, visit))
+  memories(season).filter(it => it.witness == witness and is_news(season.ball, it, visit))
 }
 
-fn is_news(memory: Memory, visit: Visit) -> Bool {
-  evidence = visit.evidence_for(memory.witness)
+fn is_news(ball: Ball, memory: Memory, visit: Visit) -> Bool {
+  evidence = visit.evidence_for(ball, memory.witness)
   memory.tide == visit.tide or (evidence is not none and memory.evidence == evidence)
 }
 
@@ -42,7 +43,7 @@ pub proof fn news_is_what_changed(earlier: Season, later: Season, witness: Neigh
     == memories(later).filter(it => it.witness == witness and is_changed(earlier, it))
 
   prove every i, memory in memories(later) {
-    is_news(memory, latest) == is_changed(earlier, memory)
+    is_news(later.ball, memory, latest) == is_changed(earlier, memory)
   } by {
     one_memory_is_news(earlier, later, i / 2, memory.witness)
   }
@@ -52,12 +53,14 @@ proof fn one_memory_is_news(earlier: Season, later: Season, at: Int, witness: Ne
   require is_next(earlier, later) and 0 <= at < later.visits.size
 
   spec memory = recall(later, at, witness)
-  claim is_news(memory, later.visits[earlier.visits.size]) == is_changed(earlier, memory)
+  claim is_news(later.ball, memory, later.visits[earlier.visits.size])
+    == is_changed(earlier, memory)
 }
 
 // The later season is the earlier one and one more visit.
 spec fn is_next(earlier: Season, later: Season) -> Bool {
-  later.visits.size == earlier.visits.size + 1
+  later.ball == earlier.ball
+    and later.visits.size == earlier.visits.size + 1
     and later.ball_outfit is none
     and every i, visit in earlier.visits { later.visits[i] == visit }
 }

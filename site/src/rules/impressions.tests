@@ -17,9 +17,9 @@ test "a deed that's found out on the spot is the crab's, but only to whoever saw
     deed: :order_queue,
   }
 
-  expect impression(visit, :polly).credited_to() == :you
-  expect impression(visit, :otto).credited_to() == :diva
-  expect impression(Visit { ..visit, tide: :second }, :polly).credited_to() == :admiral
+  expect impression(:reef, visit, :polly).credited_to() == :you
+  expect impression(:reef, visit, :otto).credited_to() == :diva
+  expect impression(:reef, Visit { ..visit, tide: :second }, :polly).credited_to() == :admiral
 }
 
 test "a second finding out brings up only the deeds done since the first" {

@@ -1,8 +1,9 @@
 // Who each neighbor believes did what.
+import ./calendar { Tide }
 import ./citizens { Identity, Neighbor }
 import ./deeds { Deed }
 import ./season { Season }
-import ./visits { Evidence, Tide, reason, reveals }
+import ./visits { Evidence, reason, reveals }
 
 // What one neighbor remembers of one deed. `evidence` is the first that it has seen, since then,
 // that the celebrity it took the crab for was a disguise.
@@ -52,7 +53,10 @@ spec fn has_seen_through(
   witness: Neighbor,
   celebrity: Identity,
 ) -> Bool {
-  on_a_visit = any i in from..season.visits.size { reveals(season.visits[i], witness, celebrity) }
+  on_a_visit = any i in from..season.visits.size {
+    reveals(season.ball, season.visits[i], witness, celebrity)
+  }
+
   at_the_ball = season.ball_outfit is some(outfit) and witness.recognize(outfit) == celebrity
   celebrity != :you and (on_a_visit or at_the_ball)
 }
@@ -70,10 +74,13 @@ spec fn is_first_seen(
     :double_at_ball => season.visits.size
   }
 
-  is_first = every i in from..until { not reveals(season.visits[i], witness, celebrity) }
+  is_first = every i in from..until {
+    not reveals(season.ball, season.visits[i], witness, celebrity)
+  }
+
   is_seen = evidence is :double_at_ball
     or (from <= until < season.visits.size
-      and reveals(season.visits[until], witness, celebrity)
+      and reveals(season.ball, season.visits[until], witness, celebrity)
       and evidence == reason(season.visits[until], witness))
   is_seen and is_first
 }
@@ -86,7 +93,7 @@ fn first_evidence(season: Season, from: Size, witness: Neighbor, seeming: Identi
   for at in from..season.visits.size {
     visit = season.visits[at]
     if witness.recognize(visit.outfit) != seeming { continue }
-    if visit.evidence_for(witness) is some(evidence) { return evidence }
+    if visit.evidence_for(season.ball, witness) is some(evidence) { return evidence }
   }
 
   if witness.recognize(try season.ball_outfit) == seeming { :double_at_ball } else { none }
@@ -125,6 +132,7 @@ spec fn turn(memory: Memory) -> Int {
 
 // What must never happen to a memory when the crab makes another visit.
 pub proof fn no_rewriting_history(earlier: Season, later: Season, at: Size, witness: Neighbor) {
+  require later.ball == earlier.ball
   require later.visits.size == earlier.visits.size + 1 and at < earlier.visits.size
   require every i, visit in earlier.visits { later.visits[i] == visit }
 
@@ -140,7 +148,7 @@ pub proof fn no_rewriting_history(earlier: Season, later: Season, at: Size, witn
 
   // Evidence moves all that the witness credited to that celebrity, and nothing else.
   claim if later.ball_outfit is none {
-    now == if reveals(latest, witness, was) { :you } else { was }
+    now == if reveals(later.ball, latest, witness, was) { :you } else { was }
   }
 }
 
@@ -152,6 +160,7 @@ pub proof fn entrance_moves_only_doubles(
   witness: Neighbor,
 ) {
   require earlier.ball_outfit is none
+    and later.ball == earlier.ball
     and later.visits == earlier.visits
     and at < earlier.visits.size
 

@@ -1,12 +1,13 @@
 // Seasons for the tests of the rules to share.
+import ./calendar { Ball }
 import ./deeds { Deed }
 import ./season { Season }
 import ./wardrobe { Outfit }
 
 pub const bare = Outfit {}
 
-pub fn play(moves: [(Outfit, Deed)]) -> Season {
-  var played = Season()
+pub fn play(moves: [(Outfit, Deed)], ball: Ball = :reef) -> Season {
+  var played = Season(ball)
   for (outfit, deed) in moves { played.visit(outfit, deed) }
   played
 }

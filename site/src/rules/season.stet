@@ -1,14 +1,19 @@
 // One game: five visits and then the ball. A season holds only what the player chose. What the
 // neighbors believe is worked out from that, in memories.stet.
+import ./calendar { Ball, Tide }
 import ./deeds { Deed }
-import ./visits { Tide, Visit }
+import ./visits { Visit }
 import ./wardrobe { Outfit, Piece, Slot }
 
 pub const tide_count = 5
 
 claim tide_count == 5 and Tide.all.size == 5
 
-pub type Season { pub readonly visits: List<Visit>, pub readonly ball_outfit: Outfit? }
+pub type Season {
+  pub readonly ball: Ball,
+  pub readonly visits: List<Visit>,
+  pub readonly ball_outfit: Outfit?,
+}
   claim @visits.size <= tide_count
   claim every i, visit in @visits { Int(visit.tide) == i and visit.is_allowed() }
   // No deed is done twice, and nothing is worn before it has been come by.
@@ -19,13 +24,15 @@ pub type Season { pub readonly visits: List<Visit>, pub readonly ball_outfit: Ou
   claim if @ball_outfit is some(outfit) {
     @visits.size == tide_count and can_dress(@visits, outfit)
   }
+  // No move turns one season into another.
+  claim every method { @ball == old @ball }
 
 pub type Refusal = wrong_time | not_owned | not_allowed | already_done
 
-pub fn Season.new() -> Season {
-  claim result.visits.is_empty()
+pub fn Season.new(ball: Ball) -> Season {
+  claim result.ball == ball and result.visits.is_empty()
 
-  Season { visits: [], ball_outfit: none }
+  Season { ball, visits: [], ball_outfit: none }
 }
 
 // The tide of the next visit, or none once it's time for the ball.
@@ -124,12 +131,15 @@ pub proof fn no_dead_end(season: Season) {
   claim any deed: Deed { deed.needs is none and not season.has_done(deed) }
 }
 
-pub data Choices { visits: List<Visit>, ball_outfit: Outfit? }
+// A save that names no ball is from when there was only the one.
+pub data Choices { ball: Ball = :reef, visits: List<Visit>, ball_outfit: Outfit? }
 
 // A season is saved as the player's choices. Loading makes them again, one at a time, so it
 // rejects any that break the rules.
 pub Season is StandIn {
-  fn stand_in(self) -> Choices { Choices { visits: @visits, ball_outfit: @ball_outfit } }
+  fn stand_in(self) -> Choices {
+    Choices { ball: @ball, visits: @visits, ball_outfit: @ball_outfit }
+  }
 
   fn from_stand_in(take choices: Choices) -> Season? {
     // A save may have been written by hand.
@@ -140,14 +150,15 @@ pub Season is StandIn {
 
     // No choice is dropped or changed to make a save fit. A visit's tide comes from its position.
     claim if result is some(season) {
-      season.ball_outfit == old choices.ball_outfit
+      season.ball == old choices.ball
+        and season.ball_outfit == old choices.ball_outfit
         and season.visits.size == old choices.visits.size
         and every i, visit in old choices.visits {
           season.visits[i].outfit == visit.outfit and season.visits[i].deed == visit.deed
         }
     }
 
-    var season = Season()
+    var season = Season(choices.ball)
     for visit in choices.visits {
       season.visit(visit.outfit, visit.deed) catch _ { return none }
     }

@@ -9,7 +9,7 @@ test "a deed can be done only once, and only by someone who is welcome to" {
 
 test "a blunder's piece can be worn until the blunder is taken back" {
   iced = Outfit { head: :sugar_kelp, claws: :sea_mint }
-  var season = Season()
+  var season = Season(:reef)
   expect season.visit(iced, :climb_cake) fails :not_owned
   season.visit(bare, :climb_cake)
   expect season.wearable(iced) == iced

@@ -1,26 +1,8 @@
 // One visit: whether it's allowed, and who sees through the disguise.
+import ./calendar { Ball, Tide }
 import ./citizens { Identity, Neighbor }
-import ./deeds { Deed, Place }
+import ./deeds { Deed }
 import ./wardrobe { Outfit, Piece, Slot }
-
-// The crab makes one visit on each tide. So does one of the real celebrities, who walks in just
-// after whatever the crab has done there.
-pub table Tide | label: Str    | caller: Identity | calls_at: Place {
-  first        | "First tide"  | :admiral         | :bakery
-  second       | "Second tide" | :bishop          | :bandstand
-  third        | "Third tide"  | :taxman          | :post_office
-  fourth       | "Fourth tide" | :diva            | :clinic
-  fifth        | "Last tide"   | :duchess         | :studio
-}
-
-// Each original calls once, at a place where someone can take the crab for them.
-claim every identity: Identity {
-  Tide.all.count(it => it.caller == identity) == if identity == :you { 0 } else { 1 }
-}
-
-claim every tide: Tide {
-  tide.calls_at.host.knows(tide.caller) or tide.calls_at.onlooker.knows(tide.caller)
-}
 
 pub data Visit { tide: Tide, outfit: Outfit, deed: Deed }
 
@@ -46,8 +28,8 @@ pub fn Visit.loose_slot(self) -> Slot? {
 
 // The evidence, if the neighbor sees any on this visit, that whoever it took the crab for is a
 // disguise.
-pub fn Visit.evidence_for(self, neighbor: Neighbor) -> Evidence? {
-  claim (result is not none) == reveals(self, neighbor, neighbor.recognize(@outfit))
+pub fn Visit.evidence_for(self, ball: Ball, neighbor: Neighbor) -> Evidence? {
+  claim (result is not none) == reveals(ball, self, neighbor, neighbor.recognize(@outfit))
   claim if result is some(evidence) { evidence == reason(self, neighbor) }
 
   seeming = neighbor.recognize(@outfit)
@@ -56,18 +38,19 @@ pub fn Visit.evidence_for(self, neighbor: Neighbor) -> Evidence? {
     if neighbor.recognize(@outfit.without(slot)) != seeming { return :slip(@tide, piece) }
   }
 
-  if @tide.calls_at == @deed.place and @tide.caller == seeming { :double(@tide) } else { none }
+  sees_two = ball.calls_at(@tide) == @deed.place and ball.caller(@tide) == seeming
+  if sees_two { :double(@tide) } else { none }
 }
 
 // The rule for evidence. A neighbor has to be there, and to be taking the crab for the celebrity.
 // Then either the crab turns into someone else before its eyes, or there are two of them.
-pub spec fn reveals(visit: Visit, neighbor: Neighbor, celebrity: Identity) -> Bool {
+pub spec fn reveals(ball: Ball, visit: Visit, neighbor: Neighbor, celebrity: Identity) -> Bool {
   place = visit.deed.place
   is_there = place.host == neighbor or place.onlooker == neighbor
   is_fooled = celebrity != :you and neighbor.recognize(visit.outfit) == celebrity
   sees_change =
     visit.deed.shakes is some(slot) and neighbor.recognize(visit.outfit.without(slot)) != celebrity
-  sees_two = visit.tide.calls_at == place and visit.tide.caller == celebrity
+  sees_two = ball.calls_at(visit.tide) == place and ball.caller(visit.tide) == celebrity
   is_there and is_fooled and (sees_change or sees_two)
 }
 

@@ -1,6 +1,6 @@
+import ./calendar { Tide }
 import ./deeds { Deed }
 import ./plays { bare, play }
-import ./visits { Tide }
 
 const frilled = Outfit { back: :violet_frill }
 

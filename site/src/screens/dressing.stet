@@ -8,8 +8,8 @@ import ../parts/place_tabs { PlaceTabs }
 import ../parts/stage { Room }
 import ../parts/wardrobe_panel { Wardrobe }
 import ../rules/ball { hearts_for_a_vote, votes, votes_for_an_invitation }
+import ../rules/calendar { Tide }
 import ../rules/citizens { Neighbor }
-import ../rules/visits { Tide }
 import ../words/names { caption, seeming }
 
 pub view Dressing(tide: Tide) {
@@ -41,8 +41,8 @@ pub view Dressing(tide: Tide) {
         } else {
           "{outlook(@place.host)}, and {outlook(@place.onlooker)}."
         }
-        if tide.calls_at == @place {
-          <strong>" The real {caption(tide.caller)} is about to walk in."</strong>
+        if game.ball.calls_at(tide) == @place {
+          <strong>" The real {caption(game.ball.caller(tide))} is about to walk in."</strong>
         }
       </p>
       <DeedCards place={@place} tide={tide}/>

@@ -16,7 +16,7 @@ pub view Outcome(visit: Visit) {
   live place = visit.deed.place
 
   <div class="workbench">
-    <div class="scene"><Aftermath visit={visit}/></div>
+    <div class="scene"><Aftermath ball={game.ball} visit={visit}/></div>
     <article class="sidebar paper story">
       <p class="eyebrow">"{visit.tide.label}, at the {@place.label}"</p>
       <h2 tabindex="-1" autofocus>{script(visit.deed).offer}</h2>
@@ -30,8 +30,10 @@ pub view Outcome(visit: Visit) {
           "Off with the {piece.label.lower_ascii()}! You scramble back into costume."
         </p>
       }
-      if visit.tide.calls_at == @place {
-        <p class="twist">"Just then, {visit.tide.caller.label} walks in. The real one."</p>
+      if game.ball.calls_at(visit.tide) == @place {
+        <p class="twist">
+          "Just then, {game.ball.caller(visit.tide).label} walks in. The real one."
+        </p>
       }
       <Keepsake visit={visit}/>
       <div class="buttons onward">
@@ -66,7 +68,7 @@ view Keepsake(visit: Visit) {
 }
 
 view Impression(visit: Visit, witness: Neighbor) {
-  live fresh = impression(visit, witness)
+  live fresh = impression(game.ball, visit, witness)
 
   <section
     class="paper impression"

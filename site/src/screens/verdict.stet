@@ -30,7 +30,7 @@ pub view Verdict(outfit: Outfit) {
     </div>
     <div class="sidebar">
       <article class="paper story invitation" class.granted={@is_in}>
-        <p class="eyebrow">"The Reef Ball"</p>
+        <p class="eyebrow">"The {game.ball.label}"</p>
         <h2 tabindex="-1" autofocus>{headline(@result)}</h2>
         <p class="count">
           "{votes(game.season)} of {Neighbor.all.size} voted for you, and you needed {votes_for_an_invitation}."
