@@ -42,3 +42,46 @@ pub const perfect_moves: List<(Outfit, Deed)> = [
 ]
 
 pub const perfect_ball_outfit = Outfit { head: :fire_sponge, back: :staghorn, claws: :vent_stones }
+
+// Five visits after which the season's errand can be done, with an invitation.
+pub fn errand_visits(ball: Ball) -> Season {
+  moves: List<(Outfit, Deed)> = match ball {
+    :reef => [
+      (bare, :climb_cake),
+      (Outfit { back: :kelp_cloak }, :wash_glasses),
+      (Outfit { head: :fire_sponge, claws: :vent_stones }, :stop_brawl),
+      (Outfit { head: :sugar_kelp, back: :violet_frill }, :declare_genius),
+      (Outfit { head: :tube_sponge }, :enter_tuba),
+    ]
+    :scandal => [
+      (Outfit { head: :fire_sponge, claws: :vent_stones }, :stop_brawl),
+      (bare, :climb_cake),
+      (Outfit { head: :fire_sponge, back: :kelp_cloak }, :skip_bill),
+      (Outfit { back: :staghorn }, :enter_tuba),
+      (Outfit { head: :fire_sponge }, :lick_stamps),
+    ]
+    :treasury => [
+      (bare, :climb_cake),
+      (Outfit { head: :tube_sponge, claws: :sea_mint }, :fund_arts),
+      (Outfit { head: :sugar_kelp, back: :kelp_cloak }, :untax_ink),
+      (Outfit { head: :sugar_kelp }, :hold_wedding),
+      (Outfit { back: :staghorn }, :sing_aria),
+    ]
+    :bare => [
+      (Outfit { back: :violet_frill }, :declare_genius),
+      (bare, :enter_tuba),
+      (Outfit { back: :violet_frill, claws: :vent_stones }, :climb_cake),
+      (Outfit { back: :violet_frill }, :demand_encore),
+      (Outfit { head: :fire_sponge, claws: :vent_stones }, :stop_brawl),
+    ]
+    :costume => [
+      (Outfit { head: :sea_lettuce }, :climb_cake),
+      (Outfit { back: :staghorn }, :enter_tuba),
+      (Outfit { head: :fire_sponge }, :escort_mail),
+      (Outfit { head: :sea_lettuce }, :fund_arts),
+      (Outfit { head: :sugar_kelp, back: :staghorn, claws: :pom_poms }, :lead_exercises),
+    ]
+  }
+
+  play(moves, ball: ball)
+}
