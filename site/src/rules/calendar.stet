@@ -10,6 +10,10 @@ pub table Ball | label: Str {
   costume      | "Costume Ball"
 }
 
+pub fn Ball.previous(self) -> Ball? { Ball.all.get(Int(self) - 1) }
+
+pub fn Ball.next(self) -> Ball? { Ball.all.get(Int(self) + 1) }
+
 // The crab makes one visit on each tide. So does one of the real celebrities, who walks in just
 // after whatever the crab has done there.
 pub table Tide | label: Str {
