@@ -1,31 +1,19 @@
 // The game in progress, which is saved in the browser and is the same in every tab. The views read
 // it here, and change it only through these functions.
-import json { Json }
 import storage
 import widgets/dialog
 import ./rules/citizens { celebrities }
 import ./rules/deeds { Deed, Place }
-import ./rules/season { Season }
-import ./rules/wardrobe { Outfit, Piece, Slot }
+import ./rules/progress { Progress }
+import ./rules/wardrobe { Piece, Slot }
 
-data Progress {
-  has_begun: Bool = false,
-  season: Season = Season(:reef),
-  place: Place = :bakery,
-  outfit: Outfit = Outfit {},
-  // Whether the story of the latest visit is still on the screen.
-  is_reading: Bool = false,
-  arrivals_seen: u8 = 0,
-}
-
-Progress is Json
-
-live saved = storage.slot("mistaken-for-the-admiral", Progress {})
+live saved = storage.slot("mistaken-for-the-admiral", Progress())
 
 pub live is_save_unreadable = @saved.is_unreadable
 pub live has_begun = @saved.value.has_begun
 pub live season = @saved.value.season
 pub live ball = @season.ball
+pub live pearls = @saved.value.pearls
 pub live place = @saved.value.place
 pub live outfit = @season.wearable(@saved.value.outfit)
 
@@ -54,37 +42,15 @@ pub fn take_off(slot: Slot) { change(it => it.outfit = it.outfit.without(slot)) 
 pub fn choose_place(next: Place) { change(it => it.place = next) }
 
 // The page offers only what the rules allow, so only a bug can make this or `enter_ball` fail.
-pub fn do_deed(deed: Deed) {
-  change(it => {
-    it.season.visit(it.season.wearable(it.outfit), deed)
-    it.is_reading = true
-  })
-}
+pub fn do_deed(deed: Deed) { change(it => it.do_deed(deed)) }
 
 pub fn read_on() { change(it => it.is_reading = false) }
 
-pub fn enter_ball() {
-  change(it => {
-    it.season.enter_ball(it.season.wearable(it.outfit))
-    it.arrivals_seen = 0
-  })
-}
+pub fn enter_ball() { change(it => it.enter_ball()) }
 
-pub fn next_arrival() {
-  change(it => if it.arrivals_seen < celebrities.size { it.arrivals_seen += 1 })
-}
+pub fn next_arrival() { change(it => it.next_arrival()) }
 
-// Goes back to just before the last choice, in the same place and outfit.
-pub fn turn_back() {
-  change(it => {
-    if it.season.ball_outfit is none and it.season.visits.last() is some(visit) {
-      (it.place, it.outfit) = (visit.deed.place, visit.outfit)
-    }
-
-    it.season.turn_back()
-    it.is_reading = false
-  })
-}
+pub fn turn_back() { change(it => it.turn_back()) }
 
 // Another tab can play on while the question is open, and a yes is only for the season that it was
 // asked about.
@@ -95,4 +61,4 @@ pub fn ask_to_start_over() {
   if is_agreed and @season == asked_about { start_over() }
 }
 
-fn start_over() { change(it => it = Progress { has_begun: true }) }
+fn start_over() { change(it => it.start(it.season.ball)) }

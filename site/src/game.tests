@@ -1,3 +1,4 @@
+import json
 import random
 import test_tabs { BrowserTab, css, open_blank_tab, open_tab }
 import ./playing {
@@ -6,7 +7,11 @@ import ./playing {
 import ./rules/ball { hearts, rehearse }
 import ./rules/citizens { Neighbor }
 import ./rules/originals { left_with, reclaimed_from }
-import ./rules/plays { bare, five_chores, perfect_moves, play }
+import ./rules/pearls { Pearl }
+import ./rules/plays { bare, five_chores, perfect_moves, play, reef_pair }
+import ./rules/progress { Save }
+import ./rules/season { Season }
+import ./rules/wardrobe { Outfit }
 import ./words/names { signed }
 
 with test_tabs
@@ -81,14 +86,14 @@ fn open_save(text: Str) -> BrowserTab {
 }
 
 test "the title has no notice when there's no save, or one that can be read" {
-  tab = if each(false, true) { open_save(json.encode(Progress {})) } else { open_tab("/") }
+  tab = if each(false, true) { open_save(json.encode(Save {})) } else { open_tab("/") }
   expect tab.is_visible("Get dressed") and not tab.is_visible(notice)
   tab.reload()
   expect tab.is_visible("Get dressed") and not tab.is_visible(notice)
 }
 
 test "the title says that a save couldn't be read, until the player gets dressed" {
-  honest = json.encode(Progress { has_begun: true, season: play([(bare, :sweep_crumbs)]) })
+  honest = json.encode(Save { has_begun: true, season: play([(bare, :sweep_crumbs)]) })
   unreadable: List<Text> = [`{`, "", "null", honest.replace("sweep_crumbs", "order_queue")]
   tab = open_save(each(unreadable))
   expect tab.is_visible(notice)
@@ -103,7 +108,7 @@ test "the title says that a save couldn't be read, until the player gets dressed
 
 test "Get dressed under the notice doesn't erase a season that another tab has begun" {
   tab = open_save(`{`)
-  save_unheard(tab, Progress { has_begun: true, season: five_chores() })
+  save_unheard(tab, Save { has_begun: true, season: five_chores() })
   tab.click("Get dressed")
   expect saved_season(tab) == five_chores() and tab.is_visible("Make your entrance")
 }
@@ -119,19 +124,56 @@ test "a save that an earlier build wrote still opens" {
   expect tab.texts(css(".standing"))[..2] == ["Polly +2", "Otto −2"]
 }
 
+// The build before there were five seasons wrote these, on the third tide and at a vote.
+const old_first_visits = `{"has_begun":true,"season":{"visits":[`
+  + `{"tide":"first","outfit":{},"deed":"climb_cake"},`
+  + `{"tide":"second","outfit":{"back":"kelp_cloak"},"deed":"wash_glasses"}`
+
+const old_third_tide = old_first_visits
+  + `]},"place":"tavern","outfit":{"back":"kelp_cloak"},"is_reading":false,"arrivals_seen":0}`
+
+const old_vote = old_first_visits
+  + `,{"tide":"third","outfit":{"head":"fire_sponge","claws":"vent_stones"},"deed":"stop_brawl"},`
+  + `{"tide":"fourth","outfit":{"head":"sugar_kelp","back":"violet_frill"},"deed":"declare_genius"},`
+  + `{"tide":"fifth","outfit":{"head":"tube_sponge"},"deed":"enter_tuba"}],"ball_outfit":{}},`
+  + `"place":"bandstand","outfit":{},"is_reading":false,"arrivals_seen":5}`
+
+test "a save from before there were seasons is the Reef Ball, with no pearls before the vote" {
+  tab = open_save(each(old_third_tide, old_vote.replace(`seen":5`, `seen":4`)))
+  tab.click("Turn back")
+  expect saved_season(tab).ball == :reef and saved_pearls(tab).is_empty()
+}
+
+test "a save from before there were seasons has its pearls if it's at the vote, and keeps them" {
+  tab = open_save(old_vote)
+  expect tab.texts(css("h2")) == ["You are invited"]
+  tab.click("Turn back")
+  expect saved_pearls(tab) == reef_pair
+}
+
+test "a save that's playing a season that isn't open can't be read" {
+  won = each(Set<Pearl>(), reef_pair)
+  expect open_save(json.encode(Save { has_begun: true, season: Season(:treasury), pearls: won }))
+    .is_visible(notice)
+}
+
 // Saves a game as another tab would, before this one has had time to hear of it.
-fn save_unheard(tab: BrowserTab, progress: Progress) {
+fn save_unheard(tab: BrowserTab, progress: Save) {
   tab.store(:local, key, json.encode(progress), is_heard: false)
 }
 
 fn saved_season(tab: BrowserTab) -> Season {
-  json.decode<Progress>(tab.stored(:local, key) else panic("nothing was saved")).season
+  json.decode<Save>(tab.stored(:local, key) else panic("nothing was saved")).season
+}
+
+fn saved_pearls(tab: BrowserTab) -> Set<Pearl> {
+  json.decode<Save>(tab.stored(:local, key) else panic("nothing was saved")).pearls
 }
 
 test "two tabs that do one deed at once do it only once" {
   tab = open_game()
   swept = play([(bare, :sweep_crumbs)])
-  save_unheard(tab, Progress { has_begun: true, season: swept })
+  save_unheard(tab, Save { has_begun: true, season: swept })
   tab.click("Sweep up the crumbs")
   expect saved_season(tab) == swept
   expect tab.is_visible("Tide 2 of 5") and tab.is_disabled("Sweep up the crumbs")
@@ -141,7 +183,7 @@ test "a tab can't enter the ball just as another turns back" {
   tab = open_game()
   play_five_visits(tab)
   four_visits = play(perfect_moves[..4])
-  save_unheard(tab, Progress { has_begun: true, season: four_visits })
+  save_unheard(tab, Save { has_begun: true, season: four_visits })
   tab.click("Make your entrance")
   expect saved_season(tab) == four_visits and tab.is_visible("Tide 5 of 5")
 }
@@ -149,7 +191,7 @@ test "a tab can't enter the ball just as another turns back" {
 test "a tab that tries to enter the ball just as another makes its last visit catches up first" {
   tab = open_game()
   play_five_visits(tab)
-  save_unheard(tab, Progress { has_begun: true, season: five_chores(), is_reading: true })
+  save_unheard(tab, Save { has_begun: true, season: five_chores(), is_reading: true })
   tab.click("Make your entrance")
   expect saved_season(tab) == five_chores() and tab.texts(css("h2")) == ["Turn the pages"]
 
@@ -163,26 +205,26 @@ test "Play again in a tab that was left at the vote doesn't erase a newer season
   play_five_visits(tab)
   go_to_the_vote(tab)
   newer = play(perfect_moves[..3])
-  save_unheard(tab, Progress { has_begun: true, season: newer })
+  save_unheard(tab, Save { has_begun: true, season: newer })
   tab.click("Play again")
   tab.click("New season")
   expect saved_season(tab) == newer and tab.is_visible("Tide 4 of 5")
 }
 
 // Every control that changes the game, with a game that shows it.
-fn every_control() -> List<(Progress, Text)> {
-  dressing = Progress { has_begun: true, season: play(perfect_moves[..1]), outfit: hatted }
-  cloakroom = Progress { ..dressing, season: play(perfect_moves) }
-  arrival = Progress { ..cloakroom, season: rehearse(cloakroom.season, hatted) }
-  vote = Progress { ..arrival, arrivals_seen: 5 }
+fn every_control() -> List<(Save, Text)> {
+  dressing = Save { has_begun: true, season: play(perfect_moves[..1]), outfit: hatted }
+  cloakroom = Save { ..dressing, season: play(perfect_moves) }
+  arrival = Save { ..cloakroom, season: rehearse(cloakroom.season, hatted) }
+  vote = Save { ..arrival, arrivals_seen: 5 }
   [
-    (Progress {}, "Get dressed"),
+    (Save {}, "Get dressed"),
     (dressing, "Staghorn"),
     (dressing, "Bare head"),
     (dressing, css(".place-name", text: "Clinic")),
     (dressing, "Climb the wedding cake"),
     (dressing, "Turn back"),
-    (Progress { ..dressing, is_reading: true }, "Next tide"),
+    (Save { ..dressing, is_reading: true }, "Next tide"),
     (cloakroom, "Make your entrance"),
     (arrival, "Next arrival"),
     (vote, "Try another outfit"),
@@ -191,10 +233,10 @@ fn every_control() -> List<(Progress, Text)> {
 }
 
 // What another tab may have made of the game that this one shows.
-fn moved_on(shown: Progress) -> List<Progress> {
+fn moved_on(shown: Save) -> List<Save> {
   [
-    Progress { ..shown, has_begun: true, outfit: Outfit { head: :tube_sponge } },
-    Progress { has_begun: true, season: play(perfect_moves[..3]), is_reading: true },
+    Save { ..shown, has_begun: true, outfit: Outfit { head: :tube_sponge } },
+    Save { has_begun: true, season: play(perfect_moves[..3]), is_reading: true },
   ]
 }
 
@@ -217,7 +259,7 @@ test "a tab that's out of date can't start over, even once it has asked" {
   tab = open_game()
   visit(tab, "Tavern", [], "Wash the glasses")
   tab.click("Start over")
-  save_unheard(tab, Progress { has_begun: true, season: five_chores() })
+  save_unheard(tab, Save { has_begun: true, season: five_chores() })
   tab.click("New season")
   expect saved_season(tab) == five_chores() and tab.is_visible("Make your entrance")
 }
@@ -238,8 +280,8 @@ test "a yes to Play again doesn't erase a season that was begun while it asked" 
 
 test "a yes erases the season that it was asked about, and no other" {
   finished = rehearse(play(perfect_moves), hatted)
-  asked_about = Progress { has_begun: true, season: finished, arrivals_seen: 5 }
-  meanwhile = Progress {
+  asked_about = Save { has_begun: true, season: finished, arrivals_seen: 5 }
+  meanwhile = Save {
     ..asked_about,
     season: each(finished, play(perfect_moves), rehearse(five_chores(), bare)),
   }
@@ -284,7 +326,7 @@ test "the ball on the page agrees with the rules, whatever the season" {
   set_time_limit(120s)
   played = random_season(u64(each(0..12)))
   tab = open_tab("/")
-  tab.store(:local, key, json.encode(Progress { has_begun: true, season: played }))
+  tab.store(:local, key, json.encode(Save { has_begun: true, season: played }))
   tab.reload()
 
   for celebrity in celebrities {

@@ -1,6 +1,7 @@
 // Seasons for the tests of the rules to share.
 import ./calendar { Ball }
 import ./deeds { Deed }
+import ./pearls { Pearl }
 import ./season { Season }
 import ./wardrobe { Outfit }
 
@@ -85,3 +86,7 @@ pub fn errand_visits(ball: Ball) -> Season {
 
   play(moves, ball: ball)
 }
+
+// What those visits win in the first season.
+pub const reef_pair =
+  Set.of([Pearl { ball: :reef, prize: :invited }, Pearl { ball: :reef, prize: :errand }])
