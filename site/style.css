@@ -85,6 +85,9 @@ dialog.notes {
 dialog.notes h2 { font-size: 1.6rem; }
 dialog.notes .buttons { margin-top: 1rem; }
 
+.pearls { display: flex; flex-wrap: wrap; gap: 0.3rem 0.7rem; margin: 0; padding: 0; list-style: none; }
+.pearls li { display: flex; align-items: center; gap: 0.25rem; margin: 0; font-size: 0.88rem; }
+
 .eyebrow {
   margin: 0;
   font: var(--eyebrow);
@@ -160,6 +163,8 @@ dialog.notes .buttons { margin-top: 1rem; }
   background: var(--tint, #c6e6e6);
   overflow: hidden;
 }
+
+.pearl-icon { flex: none; width: 1.5rem; height: 1.5rem; }
 
 .tint-admiral { --tint: #ffcfc4; }
 .tint-duchess { --tint: #e2d2fb; }

@@ -20,6 +20,12 @@
 .buttons > :not(.primary) { background: var(--paper); }
 .count { font-size: 0.9rem; font-weight: 700; }
 
+.winnings { display: grid; gap: 0.3rem; }
+.winnings h3 { margin: 0; font-size: 1.1rem; }
+.winnings p { margin: 0; font-size: 0.85rem; }
+.task, .total { color: var(--faded); }
+.winnings .upshot { margin-bottom: 0.4rem; font: italic 1rem/1.3 var(--font-heading); }
+
 .epilogue p {
   display: grid;
   grid-template-columns: auto 1fr auto;

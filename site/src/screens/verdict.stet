@@ -1,6 +1,7 @@
 // The end of the ball: the neighbors vote on the crab.
 import ../art/cast { IdentityPortrait }
 import ../art/crab { Crab }
+import ../art/jewels { PearlIcon }
 import ../art/shapes { star }
 import ../game
 import ../parts/ballroom { Ballroom }
@@ -8,10 +9,13 @@ import ../parts/heart_count { Hearts }
 import ../parts/remark { Remark }
 import ../rules/ball { ending, hearts, reputation, votes, votes_for_an_invitation, votes_for_you }
 import ../rules/citizens { Neighbor, celebrities }
+import ../rules/errands { is_errand_done }
 import ../rules/originals { fate, left_with }
+import ../rules/pearls { pearls_earned }
 import ../rules/wardrobe { Outfit }
+import ../words/briefs { brief, done_or_not }
 import ../words/endings { afterlife, headline, last_word }
-import ../words/names { signed }
+import ../words/names { pearl_total, signed }
 
 pub view Verdict(outfit: Outfit) {
   live result = ending(game.season)
@@ -38,6 +42,7 @@ pub view Verdict(outfit: Outfit) {
         <SpokenBallots/>
         <p>{last_word(@result)}</p>
       </article>
+      <Winnings/>
       <Epilogue/>
       <div class="buttons">
         <button on.click={game.turn_back()}>"Try another outfit"</button>
@@ -56,6 +61,31 @@ pub view Verdict(outfit: Outfit) {
       </ul>
     </section>
   </div>
+}
+
+view Winnings() {
+  live words = brief(game.ball)
+  live is_done = is_errand_done(game.season)
+  live earned = pearls_earned(game.season)
+
+  <section class="paper winnings">
+    <h3>{done_or_not(@is_done)}</h3>
+    <p class="task">{@words.task}</p>
+    <p class="upshot">
+      if @is_done { {@words.done} } else { {@words.not_done} }
+    </p>
+    <h3>
+      if @earned.is_empty() { "This play earns no pearl" } else { "This play earns" }
+    </h3>
+    if not @earned.is_empty() {
+      <ul class="pearls">
+        for pearl in @earned key pearl.prize {
+          <li><PearlIcon prize={pearl.prize}/>{pearl.prize.label}</li>
+        }
+      </ul>
+    }
+    <p class="total">"You have {pearl_total(game.pearls)}."</p>
+  </section>
 }
 
 view Epilogue() {

@@ -1,7 +1,9 @@
 import test_tabs { BrowserTab, css }
 import ../playing {
-  admiral_and_diva, dress, go_to_the_vote, open_game, play_five_visits, spend_tide, visit,
+  admiral_and_diva, dress, go_to_the_vote, open_game, open_season, play_five_visits, spend_tide,
+  visit,
 }
+import ../rules/plays { errand_visits }
 
 with test_tabs
 
@@ -115,4 +117,28 @@ test "Play again asks first, and declining changes nothing" {
   tab.click("New season")
   expect tab.is_visible("Tide 1 of 5") and tab.is_disabled("Turn back")
   expect tab.is_focused(css("h2"))
+}
+
+test "the vote says how the errand went, and names the pearls that this play earns" {
+  tab = open_season(errand_visits(:reef))
+  go_to_the_vote(tab)
+  expect tab.texts(css(".winnings h3")) == ["Errand done", "This play earns"]
+  expect tab.has_text(css(".upshot"), "fruit basket")
+  expect tab.texts(css(".winnings li")) == ["Invited", "Errand"]
+  expect tab.texts(css(".total")) == ["You have 2 of 15 pearls."]
+
+  tab.click("Try another outfit")
+  dress(tab, ["Fire sponge"])
+  go_to_the_vote(tab)
+  expect tab.texts(css(".winnings h3")) == ["Errand not done", "This play earns no pearl"]
+  expect tab.has_text(css(".upshot"), "still has the floor")
+  expect tab.count(css(".winnings li")) == 0
+  expect tab.texts(css(".total")) == ["You have 2 of 15 pearls."]
+}
+
+test "a crab who is turned away is told that the errand was done, but earns nothing" {
+  tab = open_season(errand_visits(:treasury))
+  go_to_the_vote(tab)
+  expect tab.is_visible("The Treasury Ball") and tab.has_text(css(".upshot"), "she always knew")
+  expect tab.texts(css(".winnings h3")) == ["Errand done", "This play earns no pearl"]
 }

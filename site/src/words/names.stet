@@ -1,5 +1,6 @@
 // Small turns of phrase that several screens share.
 import ../rules/citizens { Identity }
+import ../rules/pearls { Pearl, pearl_count, total_won }
 
 pub fn capitalized(words: Str) -> Text {
   if words.is_empty() { "" } else { "{words[..1].upper_ascii()}{words[1..]}" }
@@ -17,6 +18,8 @@ pub fn caption(identity: Identity) -> Str { identity.label.strip_prefix("the ") 
 pub fn signed(number: Int) -> Text {
   if number > 0 { "+{number}" } else if number < 0 { "−{-number}" } else { "0" }
 }
+
+pub fn pearl_total(won: Set<Pearl>) -> Text { "{total_won(won)} of {pearl_count} pearls" }
 
 expect [signed(2), signed(0), signed(-3)] == ["+2", "0", "−3"]
 expect capitalized("the Diva") == "The Diva"
