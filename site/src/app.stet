@@ -14,7 +14,7 @@ import ./screens/verdict { Verdict }
 claim never uses Storage.set except [game.change]
 
 // Nor can one start over unless the player has agreed to it.
-claim before game.start_over() { dialog.confirm returned true }
+claim before game.start_over(_) { dialog.confirm returned true }
 
 view Page() {
   <main class="light reef">
@@ -41,7 +41,7 @@ view Screen() {
   if game.latest_visit is some(visit) {
     <Outcome visit={visit}/>
   } else if game.season.tide() is some(tide) {
-    <Dressing key={tide.name} tide={tide}/>
+    <Dressing key="{game.ball.name}-{tide.name}" tide={tide}/>
   } else if game.season.ball_outfit is some(outfit) {
     if game.arriving is some(celebrity) {
       <Arrival key={celebrity.name} celebrity={celebrity} outfit={outfit}/>

@@ -2,6 +2,7 @@
 // it here, and change it only through these functions.
 import storage
 import widgets/dialog
+import ./rules/calendar { Ball }
 import ./rules/citizens { celebrities }
 import ./rules/deeds { Deed, Place }
 import ./rules/progress { Progress }
@@ -52,13 +53,20 @@ pub fn next_arrival() { change(it => it.next_arrival()) }
 
 pub fn turn_back() { change(it => it.turn_back()) }
 
-// Another tab can play on while the question is open, and a yes is only for the season that it was
-// asked about.
-pub fn ask_to_start_over() {
+// Starts a season, and asks first if that would erase a visit. Returns false if the player
+// declines. Another tab can play on while the question is open, and a yes is only for the season
+// that it was asked about.
+pub fn ask_to_start(chosen: Ball) -> ignorable Bool {
+  if @season.visits.is_empty() {
+    change(it => if it.season.visits.is_empty() { it.start(chosen) })
+    return true
+  }
+
   asked_about = copy @season
-  detail = "The reef will forget everything that you did."
+  detail = "The reef will forget everything that you did. You keep your pearls."
   is_agreed = await dialog.confirm("Start a new season?", detail, accept: "New season")
-  if is_agreed and @season == asked_about { start_over() }
+  if is_agreed and @season == asked_about { start_over(chosen) }
+  is_agreed
 }
 
-fn start_over() { change(it => it.start(it.season.ball)) }
+fn start_over(chosen: Ball) { change(it => it.start(chosen)) }

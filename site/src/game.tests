@@ -2,13 +2,14 @@ import json
 import random
 import test_tabs { BrowserTab, css, open_blank_tab, open_tab }
 import ./playing {
-  admiral_and_diva, dress, go_to, go_to_the_vote, open_game, play_five_visits, visit,
+  admiral_and_diva, dress, go_to, go_to_the_vote, open_game, open_season, pearls_opening,
+  play_five_visits, visit,
 }
 import ./rules/ball { hearts, rehearse }
 import ./rules/citizens { Neighbor }
 import ./rules/originals { left_with, reclaimed_from }
 import ./rules/pearls { Pearl }
-import ./rules/plays { bare, five_chores, perfect_moves, play, reef_pair }
+import ./rules/plays { bare, errand_visits, five_chores, perfect_moves, play, reef_pair }
 import ./rules/progress { Save }
 import ./rules/season { Season }
 import ./rules/wardrobe { Outfit }
@@ -229,6 +230,7 @@ fn every_control() -> List<(Save, Text)> {
     (arrival, "Next arrival"),
     (vote, "Try another outfit"),
     (vote, "Play again"),
+    (Save { ..vote, pearls: reef_pair }, "Next season"),
   ]
 }
 
@@ -247,7 +249,7 @@ test "a press in a tab that's out of date changes nothing, and brings the tab up
   tab = open_save(json.encode(shown))
   save_unheard(tab, newer)
   tab.click(control)
-  if control == "Play again" { tab.click("New season") }
+  if control == "Play again" or control == "Next season" { tab.click("New season") }
   expect tab.stored(:local, key) == json.encode(newer)
 
   caught_up = tab.screen()
@@ -292,6 +294,30 @@ test "a yes erases the season that it was asked about, and no other" {
   tab.click("New season")
   expect saved_season(tab)
     == if meanwhile == asked_about { Season(:reef) } else { meanwhile.season }
+}
+
+test "choosing a season unasked doesn't erase a visit or a pearl from another tab" {
+  shown = Save { has_begun: true, pearls: reef_pair }
+  newer = each(
+    Save { ..shown, season: five_chores() },
+    Save { ..shown, pearls: pearls_opening(:treasury) },
+  )
+  tab = open_save(json.encode(shown))
+  tab.click("Seasons")
+  save_unheard(tab, newer)
+  tab.click("Start the Scandal Ball")
+  expect tab.stored(:local, key) == json.encode(newer)
+}
+
+test "a yes keeps the pearls that another tab won while it asked" {
+  first = open_season(errand_visits(:reef))
+  first.click("Make your entrance")
+  first.click("Start over")
+
+  second = open_tab("/")
+  for button in ["Next arrival"; 4][..] + ["On to the vote"] { second.click(button) }
+  first.click("New season")
+  expect saved_season(first) == Season(:reef) and saved_pearls(first) == reef_pair
 }
 
 test "the game can still be played when nothing can be saved" {

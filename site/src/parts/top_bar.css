@@ -4,10 +4,12 @@
   align-items: center;
   justify-content: space-between;
   gap: 0.3rem 1rem;
-  padding: 0.7rem 0;
+  padding: 0.5rem 0;
 }
 
-h1 { margin: 0; font-size: 1.55rem; font-style: italic; color: #fff; }
+hgroup { display: block; margin: 0; }
+h1 { margin: 0; font-size: 1.55rem; font-style: italic; line-height: 1.1; color: #fff; }
+.season-name { margin: 0; font: 700 0.9rem/1.2 var(--font-heading); color: var(--gold); }
 .tools { display: flex; }
 .tools button { padding-inline: 0.6rem; color: var(--foam); }
 .tools button:enabled:hover { background: #ffffff26; color: #fff; }
@@ -38,7 +40,7 @@ h1 { margin: 0; font-size: 1.55rem; font-style: italic; color: #fff; }
 }
 
 /* The buttons keep their words for screen readers. */
-@media (max-width: 68rem) {
+@media (max-width: 75rem) {
   .tools span {
     position: absolute;
     width: 1px;
@@ -50,8 +52,9 @@ h1 { margin: 0; font-size: 1.55rem; font-style: italic; color: #fff; }
 
 @media (max-width: 40rem) {
   .top-bar { gap: 0.3rem 0; }
-  h1 { width: 100%; font-size: 1.3rem; }
-  .tide-count { position: absolute; top: 0.95rem; right: 0.9rem; }
+  hgroup { width: 100%; }
+  h1 { font-size: 1.3rem; }
+  .tide-count { position: absolute; top: 1.85rem; right: 0.9rem; }
   .tides { --portrait: 1.5rem; gap: 0.4rem; padding-inline-start: 0.3rem; }
   .ball { padding: 0.15rem 0.5rem; font-size: 0.85rem; }
   .tools button { padding-inline: 0.55rem; }

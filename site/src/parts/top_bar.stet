@@ -5,14 +5,19 @@ import ../game
 import ../rules/calendar { Tide }
 import ./gossip { Gossip }
 import ./how_to_play { HowToPlay, timetable_entry }
+import ./seasons { Seasons }
 
 pub view TopBar() {
+  var is_seasons_open = false
   var is_gossip_open = false
   var is_help_open = false
   live is_new = game.season.visits.is_empty()
 
   <header id="top" class="top-bar">
-    <h1>"Mistaken for the Admiral"</h1>
+    <hgroup>
+      <h1>"Mistaken for the Admiral"</h1>
+      <p class="season-name">"The {game.ball.label}"</p>
+    </hgroup>
     <div class="progress">
       if game.current_tide is some(tide) {
         <span class="tide-count">"Tide {Int(tide) + 1} of {Tide.all.size}"</span>
@@ -20,6 +25,10 @@ pub view TopBar() {
       <Tides/>
     </div>
     <div class="tools">
+      <button class="ghost" on.click={@is_seasons_open = true}>
+        <Icon name={icons.shell}/>
+        <span>"Seasons"</span>
+      </button>
       <button class="ghost" on.click={@is_gossip_open = true}>
         <Icon name={icons.messages_square}/>
         <span>"Gossip"</span>
@@ -32,12 +41,13 @@ pub view TopBar() {
         <Icon name={icons.undo_2}/>
         <span>"Turn back"</span>
       </button>
-      <button class="ghost" disabled={@is_new} on.click={await game.ask_to_start_over()}>
+      <button class="ghost" disabled={@is_new} on.click={await game.ask_to_start(game.ball)}>
         <Icon name={icons.rotate_ccw}/>
         <span>"Start over"</span>
       </button>
     </div>
   </header>
+  if @is_seasons_open { <Seasons on.close={@is_seasons_open = false}/> }
   if @is_gossip_open { <Gossip on.close={@is_gossip_open = false}/> }
   if @is_help_open {
     <HowToPlay ball={game.ball} on.close={@is_help_open = false}/>

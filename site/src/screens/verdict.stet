@@ -11,7 +11,7 @@ import ../rules/ball { ending, hearts, reputation, votes, votes_for_an_invitatio
 import ../rules/citizens { Neighbor, celebrities }
 import ../rules/errands { is_errand_done }
 import ../rules/originals { fate, left_with }
-import ../rules/pearls { pearls_earned }
+import ../rules/pearls { is_open, pearls_earned }
 import ../rules/wardrobe { Outfit }
 import ../words/briefs { brief, done_or_not }
 import ../words/endings { afterlife, headline, last_word }
@@ -20,6 +20,7 @@ import ../words/names { pearl_total, signed }
 pub view Verdict(outfit: Outfit) {
   live result = ending(game.season)
   live is_in = @result != :turned_away
+  live next_season = if game.ball.next() is some(next) and is_open(game.pearls, next) { some(next) } else { none }
   live yours = left_with(game.season, :you)
 
   <div class="workbench">
@@ -46,7 +47,12 @@ pub view Verdict(outfit: Outfit) {
       <Epilogue/>
       <div class="buttons">
         <button on.click={game.turn_back()}>"Try another outfit"</button>
-        <button class="primary" on.click={await game.ask_to_start_over()}>"Play again"</button>
+        <button class.primary={@next_season is none} on.click={await game.ask_to_start(game.ball)}>
+          "Play again"
+        </button>
+        if @next_season is some(next) {
+          <button class="primary" on.click={await game.ask_to_start(next)}>"Next season"</button>
+        }
       </div>
     </div>
     <section class="below">
