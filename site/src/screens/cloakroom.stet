@@ -6,6 +6,7 @@ import ../art/crab { Crab }
 import ../game
 import ../parts/ballroom { Ballroom }
 import ../parts/chart { Chart }
+import ../parts/errand_panel { ErrandPanel }
 import ../parts/heart_count { Hearts }
 import ../parts/opinions { Opinions }
 import ../parts/stage { Thought }
@@ -14,9 +15,11 @@ import ../rules/ball {
   hearts, is_broken_promise, rehearse, votes, votes_for_an_invitation, votes_for_you,
 }
 import ../rules/citizens { Neighbor }
+import ../rules/errands { is_errand_done }
 import ../rules/memories { memories }
 import ../rules/season { Season }
 import ../rules/senses { Sense }
+import ../words/briefs { done_or_not }
 import ../words/names { capitalized }
 
 pub view Cloakroom() {
@@ -36,7 +39,7 @@ pub view Cloakroom() {
       <div class="paper entrance onward">
         <p role="status">
           <b>"{votes(@rehearsal).with_noun("vote", "votes")} in this outfit."</b>
-          " You need {votes_for_an_invitation}."
+          " You need {votes_for_an_invitation}. {done_or_not(is_errand_done(@rehearsal))}."
         </p>
         <button class="primary" on.click={game.enter_ball()}>"Make your entrance"</button>
       </div>
@@ -49,6 +52,7 @@ pub view Cloakroom() {
       <div class="voters">
         for neighbor in Neighbor.all { <Voter neighbor={neighbor} rehearsal={@rehearsal}/> }
       </div>
+      <ErrandPanel season={@rehearsal}/>
     </div>
   </div>
 }

@@ -3,6 +3,7 @@ import widgets/tabs
 import ../game
 import ../parts/chart { Chart }
 import ../parts/deed_cards { DeedCards }
+import ../parts/errand_panel { ErrandPanel }
 import ../parts/opinions { Opinions }
 import ../parts/place_tabs { PlaceTabs }
 import ../parts/stage { Room }
@@ -51,6 +52,7 @@ pub view Dressing(tide: Tide) {
         " A vote takes {hearts_for_a_vote} hearts of your own. A celebrity’s hearts become yours"
         " when the neighbor finds you out, now or at the ball."
       </p>
+      <ErrandPanel season={game.season}/>
     </div>
   </tabs.Panel>
 }

@@ -27,6 +27,13 @@ pub fn announcement(celebrity: Identity) -> Str {
   }
 }
 
+pub table fate_name(fate: Fate) -> Str {
+  :untouched    => "Untouched"
+  :adored       => "Adored"
+  :talked_about => "Talked about"
+  :disgraced    => "Disgraced"
+}
+
 // What becomes of an original afterward. One who is untouched may still have had remarks that are
 // worth no hearts, so the words mustn't deny those.
 pub table afterlife(celebrity: Identity, fate: Fate) -> Str {

@@ -1,0 +1,35 @@
+import test_tabs { css }
+import ../playing { dress, open_game, open_season, spend_tide }
+import ../rules/plays { errand_visits }
+
+with test_tabs
+
+test "while dressing, the player sees the errand and how the originals stand so far" {
+  tab = open_game()
+  expect tab.texts(css(".errand h3")) == ["Errand: Leave the Admiral disgraced."]
+  expect tab.has_text(css(".errand"), "lobster pot")
+
+  spend_tide(tab, "Post Office", ["Fire sponge"], "Promise to escort the mail")
+  spend_tide(tab, "Bakery", ["Tube sponge"], "Climb the wedding cake")
+  expect tab.texts(css(".originals li")) == [
+    "Admiral +2 Adored Owes the staghorn",
+    "Duchess 0 Untouched",
+    "Bishop −3 Disgraced",
+    "Diva 0 Untouched",
+    "Taxman 0 Untouched",
+  ]
+  expect tab.count(css(".judgment")) == 0
+}
+
+test "the cloakroom shows how the originals and the errand would end in this outfit" {
+  tab = open_season(errand_visits(:costume))
+  dress(tab, ["Fire sponge", "Sand dollars"])
+  expect tab.texts(css(".originals li:first-child .owes")) == ["Owes the staghorn"]
+  expect tab.texts(css(".judgment")) == ["Errand not done"]
+  expect tab.has_text(css(".entrance [role=status]"), "Errand not done")
+
+  tab.click("Bare head")
+  expect tab.texts(css(".originals li:first-child .owes")) == ["Owes the staghorn and the pom-poms"]
+  expect tab.texts(css(".judgment")) == ["Errand done"]
+  expect tab.has_text(css(".entrance [role=status]"), "Errand done")
+}
