@@ -2,6 +2,7 @@
 import widgets/dialog
 import ../rules/ball { hearts_for_a_vote, votes_for_an_invitation }
 import ../rules/calendar { Ball, Tide }
+import ../rules/pearls { pearls_to_open }
 import ../rules/wardrobe { Piece }
 import ../words/traits { where_to_find }
 
@@ -38,13 +39,35 @@ pub view HowToPlay(ball: Ball, on.close) {
       " something at the ball. If you come without that piece, its hearts count against you with"
       " each neighbor who knows that you made it."
     </p>
+    <h3>"Errands and fates"</h3>
+    <p>
+      "Each season has an errand, which is about what you leave the originals with. It’s judged once"
+      " you’ve been found out at the ball, and changes no heart or vote. An original’s reputation is"
+      " the sum of the hearts that are still credited to them, and their fate is one of four."
+    </p>
+    <ul>
+      <li>"Adored: left with thanks, and no blame"</li>
+      <li>"Disgraced: left with blame, and no thanks"</li>
+      <li>"Talked about: left with both, which don’t cancel out"</li>
+      <li>"Untouched: left with neither"</li>
+    </ul>
+    <h3>"Pearls"</h3>
+    <p>
+      "Each season has three, which are won at the vote. They add up over plays, and you keep them"
+      " when you turn back or start over. Any {pearls_to_open} of a season’s pearls open the next season."
+    </p>
+    <ul>
+      <li>"Invited: {votes_for_an_invitation} votes or more"</li>
+      <li>"Errand: invited, with the errand done"</li>
+      <li>"Honor: all 6 votes"</li>
+    </ul>
     <h3>"Reading a chart"</h3>
     <p>
       "The dark dot is you, and each piece moves it. The color of its tile says who you’re closest"
       " to. A tie goes to the more famous. Under the chart are the faces that its neighbor knows,"
       " with that neighbor’s hearts for each."
     </p>
-    <h3>"Where the originals will be"</h3>
+    <h3>"Where the originals will be, before the {ball.label}"</h3>
     <ul>
       for tide in Tide.all { <li>{timetable_entry(ball, tide)}</li> }
     </ul>

@@ -27,3 +27,13 @@ test "the keyboard can find out where a locked piece goes, and where it comes fr
   tab.press_in("How to play", "enter")
   expect tab.has_text(css("dialog"), "Urchin: for your head, from a blunder at the Clinic")
 }
+
+test "How to play explains errands, pearls and the four fates" with test_tabs {
+  tab = open_tab("/")
+  tab.click("Get dressed")
+  tab.click("How to play")
+  expect tab.has_text(css("dialog"), "Each season has an errand")
+  for term in ["Adored", "Disgraced", "Talked about", "Untouched", "Invited", "Errand", "Honor"] {
+    expect tab.texts(css("dialog li")).count(it => it.starts_with("{term}: ")) == 1
+  }
+}
