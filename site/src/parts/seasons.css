@@ -1,4 +1,6 @@
-.pearl-total { margin: 0; font-weight: 700; }
+.pearl-total { margin: -0.75rem 0 0.75rem; font-weight: 700; color: var(--ink); }
+.season button { background: var(--paper); box-shadow: inset 0 0 0 2px var(--ink); font-weight: 700; }
+:global(.finale) + .seasons { margin-top: 0.75rem; }
 
 .seasons {
   display: grid;

@@ -8,11 +8,13 @@ import ../rules/calendar { Ball, Tide }
 import ../rules/pearls { Pearl, Prize, is_open, pearls_to_open }
 import ../words/briefs { brief }
 import ../words/names { caption, pearl_total }
+import ./finale { Finale }
 
 pub view Seasons(on.close) {
   <dialog.Dialog class="notes" aria-label="Seasons" on.close={on.close()}>
     <h2 tabindex="-1" autofocus>"Seasons"</h2>
     <p class="pearl-total">{pearl_total(game.pearls)}</p>
+    <Finale/>
     <div class="seasons">
       for ball in Ball.all { <Entry ball={ball} on.start={on.close()}/> }
     </div>

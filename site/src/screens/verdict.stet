@@ -5,6 +5,7 @@ import ../art/jewels { PearlIcon }
 import ../art/shapes { star }
 import ../game
 import ../parts/ballroom { Ballroom }
+import ../parts/finale { Finale }
 import ../parts/heart_count { Hearts }
 import ../parts/remark { Remark }
 import ../rules/ball { ending, hearts, reputation, votes, votes_for_an_invitation, votes_for_you }
@@ -20,7 +21,12 @@ import ../words/names { pearl_total, signed }
 pub view Verdict(outfit: Outfit) {
   live result = ending(game.season)
   live is_in = @result != :turned_away
-  live next_season = if game.ball.next() is some(next) and is_open(game.pearls, next) { some(next) } else { none }
+  live next_season = if game.ball.next() is some(next) and is_open(game.pearls, next) {
+    some(next)
+  } else {
+    none
+  }
+
   live yours = left_with(game.season, :you)
 
   <div class="workbench">
@@ -44,7 +50,7 @@ pub view Verdict(outfit: Outfit) {
         <p>{last_word(@result)}</p>
       </article>
       <Winnings/>
-      <Epilogue/>
+      <Finale/>
       <div class="buttons">
         <button on.click={game.turn_back()}>"Try another outfit"</button>
         <button class.primary={@next_season is none} on.click={await game.ask_to_start(game.ball)}>
@@ -54,6 +60,7 @@ pub view Verdict(outfit: Outfit) {
           <button class="primary" on.click={await game.ask_to_start(next)}>"Next season"</button>
         }
       </div>
+      <Epilogue/>
     </div>
     <section class="below">
       <h3 class="subhead">"What they have to say to you"</h3>

@@ -15,6 +15,8 @@ pub table last_word(ending: Ending) -> Str {
   :guest_of_honor => "You lead the first waltz, and the whole reef goes sideways after you. By next season, the Admiral is wearing a sponge in the hope of being mistaken for you."
 }
 
+pub const last_word_of_all = "Fifteen pearls, and every one in your own name. The whole reef now knows you by color, by outline and by smell. On Tuesday the Admiral was mistaken for you in the Bakery. He had the cake put on your bill."
+
 pub fn announcement(celebrity: Identity) -> Str {
   match celebrity {
     :admiral => "He has been at sea all week, like everyone else, and is expecting a quiet evening."
