@@ -92,7 +92,7 @@ fn check_card(tab: BrowserTab, season: Season, outfit: Outfit, deed: Deed) {
 
   var next = copy season
   next.visit(outfit, deed) catch _ {
-    expect tab.is_disabled(css(card)) and tab.count(css("{card} .payee")) == 0
+    expect tab.is_disabled(css(card)) and tab.count(css("{card} :is(.payee, .ends-at)")) == 0
     return
   }
 
@@ -100,6 +100,9 @@ fn check_card(tab: BrowserTab, season: Season, outfit: Outfit, deed: Deed) {
   expect not tab.is_disabled(css(card))
   expect tab.texts(css("{card} .forecast")) == foreseen.map(forecast)
   expect tab.count(css("{card} .yours")) == foreseen.count(it => it.credited_to() == :you)
+  expect tab.texts(css("{card} .ends-at")) == foreseen
+    .filter(it => it.evidence is not none)
+    .map(it => "{it.witness.label} ends at {signed(hearts(next, :you, it.witness))}")
 }
 
 fn forecast(memory: Memory) -> Text {

@@ -64,6 +64,7 @@
 
 .payee { color: var(--faded); }
 .yours { font-weight: 700; color: var(--ink); }
+.ends-at { font-weight: 700; }
 .small-print { margin-top: 0.2rem; font-style: italic; color: var(--faded); }
 .warning { font-weight: 700; color: #b3261e; }
 

@@ -4,10 +4,10 @@ import ../game
 import ../rules/calendar { Tide }
 import ../rules/citizens { Neighbor }
 import ../rules/deeds { Deed, Place }
-import ../rules/impressions { impression }
+import ../rules/impressions { hearts_after, impression }
 import ../rules/visits { Visit }
 import ../rules/warnings { Warning, warnings }
-import ../words/names { caption }
+import ../words/names { caption, signed }
 import ../words/script { script }
 import ./heart_count { Hearts }
 
@@ -61,6 +61,10 @@ view Forecast(visit: Visit, witness: Neighbor, is_open: Bool) {
       </span>
     }
   </span>
+  if @memory.evidence is not none
+      and hearts_after(game.season, visit.outfit, visit.deed, witness) is some(total) {
+    <span class="ends-at">"{witness.label} ends at {signed(total)}"</span>
+  }
 }
 
 fn heading(deed: Deed, is_done: Bool, is_open: Bool) -> Text {

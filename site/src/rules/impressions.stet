@@ -1,10 +1,13 @@
 // What one visit does to a witness's mind. A deed's card tells this beforehand, and the story of
 // the visit tells it afterward.
+import ./ball { hearts }
 import ./calendar { Ball }
 import ./citizens { Neighbor }
+import ./deeds { Deed }
 import ./memories { Memory, credit, memories, recall }
 import ./season { Season }
 import ./visits { Visit }
+import ./wardrobe { Outfit }
 
 must not panic
 
@@ -21,6 +24,22 @@ pub proof fn impressions_come_true(season: Season, witness: Neighbor) {
 
   spec latest = season.visits.size - 1
   claim impression(season.ball, season.visits[latest], witness) == recall(season, latest, witness)
+}
+
+// Where the witness's hearts for the crab will end if this deed is done next, counting any earlier
+// deeds that it moves. It's none if the deed can't be done.
+pub fn hearts_after(season: Season, outfit: Outfit, deed: Deed, witness: Neighbor) -> Int? {
+  claim every later: Season {
+    if is_next(season, later)
+        and later.visits[season.visits.size].outfit == outfit
+        and later.visits[season.visits.size].deed == deed {
+      result == hearts(later, :you, witness)
+    }
+  }
+
+  var next = copy season
+  next.visit(outfit, deed) catch _ { return none }
+  hearts(next, :you, witness)
 }
 
 // The witness's memory of the visit, after those of any earlier deeds that its evidence moved.

@@ -74,6 +74,19 @@ test "a card says who will get each neighbor's hearts, once any evidence is in" 
   expect not tab.has_text(css(".outlook"), "about to walk in")
 }
 
+test "a card that finds the crab out says where that neighbor's hearts will end" {
+  tab = open_game()
+  spend_tide(tab, "Post Office", ["Staghorn", "Sea mint"], "Read the postcards aloud")
+  dress(tab, ["Staghorn", "Pom-poms"])
+  expect tab.texts(css("[data-deed=sign_fan_mail] :is(.forecast, .ends-at)"))
+    == ["Otto +2 to you Found out!", "Otto ends at −1", "Maureen −1 to you"]
+  expect spoken(tab, :sign_fan_mail).join(" ").contains("Otto ends at −1")
+
+  tab.click("Answer the fan mail")
+  tab.click("Next tide")
+  expect tab.texts(css(".standing"))[1] == "Otto −1" and tab.count(css(".ends-at")) == 0
+}
+
 test "the tabs and the charts show whose hearts are whose" {
   tab = open_game()
   visit(tab, "Bakery", admiral_and_diva, "Order the queue into line")
