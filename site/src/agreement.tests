@@ -163,11 +163,20 @@ fn check_cloakroom(tab: BrowserTab, before: Season, after: Season) {
   expect tab.has_text(css(".entrance"), "{votes(after).with_noun("vote", "votes")} in this outfit.")
 
   for neighbor in Neighbor.all {
-    check_opinions(tab, before, neighbor)
+    expect tab.texts(css("[data-of={neighbor.name}] li")) == neighbor.acquaintances()
+      .map(it => "{capitalized(it.label)} {signed(figure(before, after, it, neighbor))}")
     broken = deeds_of(after, :you, neighbor).filter(it => is_broken_promise(after, it))
     expect tab.texts(css("[aria-label={neighbor.label}] .broken"))
       == broken.map(it => "Broken promise: no {promised(it)}")
   }
+}
+
+// What someone had before the entrance, with each promise that it breaks turned against the crab.
+fn figure(before: Season, after: Season, identity: Identity, neighbor: Neighbor) -> Int {
+  deeds_of(before, identity, neighbor).sum(memory => {
+    felt = memory.deed.hearts_from(neighbor)
+    if is_broken_promise(after, recall(after, Int(memory.tide), neighbor)) { -felt } else { felt }
+  })
 }
 
 fn promised(memory: Memory) -> Text {

@@ -1,6 +1,6 @@
 // What one neighbor thinks of everyone it knows.
 import ../art/cast { IdentityPortrait }
-import ../rules/ball { hearts }
+import ../rules/ball { hearts_at_the_door }
 import ../rules/citizens { Identity, Neighbor }
 import ../rules/season { Season }
 import ../words/names { capitalized }
@@ -19,7 +19,7 @@ pub view Opinions(season: Season, neighbor: Neighbor, taken_for: Identity) {
       >
         <IdentityPortrait identity={identity}/>
         <span class="sr-only">"{capitalized(identity.label)} "</span>
-        <Hearts count={hearts(season, identity, neighbor)}/>
+        <Hearts count={hearts_at_the_door(season, identity, neighbor)}/>
       </li>
     }
   </ul>

@@ -19,6 +19,11 @@ pub fn Memory.credited_to(self) -> Identity {
   if @evidence is none { @taken_for } else { :you }
 }
 
+// Who had the credit until the crab came in to the ball.
+pub fn Memory.credited_at_the_door(self) -> Identity {
+  if @evidence is some(:double_at_ball) { @taken_for } else { @credited_to() }
+}
+
 // What a neighbor who was at the season's visit number `at` now remembers of it.
 pub fn recall(season: Season, at: Size, witness: Neighbor) -> Memory {
   require at < season.visits.size
@@ -169,6 +174,7 @@ pub proof fn entrance_moves_only_doubles(
   spec sees_two =
     was != :you and later.ball_outfit is some(outfit) and witness.recognize(outfit) == was
 
+  claim now.credited_at_the_door() == was
   claim now.credited_to() == if sees_two { :you } else { was }
 
   // The ball is named as the reason for just those deeds that it moved.

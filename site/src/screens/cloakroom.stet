@@ -70,7 +70,7 @@ view Voter(neighbor: Neighbor, rehearsal: Season) {
         <span class="ballot"><Icon name={icons.check}/>"Vote"</span>
       }
     </h3>
-    <Opinions season={game.season} neighbor={neighbor} taken_for={neighbor.recognize(game.outfit)}/>
+    <Opinions season={rehearsal} neighbor={neighbor} taken_for={neighbor.recognize(game.outfit)}/>
     for memory in memories(rehearsal) key (memory.deed, memory.witness) {
       if memory.witness != neighbor or not is_broken_promise(rehearsal, memory) { continue }
       if memory.deed.kind is :promise(owed) {

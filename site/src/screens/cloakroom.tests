@@ -1,5 +1,5 @@
 import test_tabs { css }
-import ../playing { dress, open_game, play_five_visits }
+import ../playing { do_four_chores, dress, open_game, play_five_visits, spend_tide }
 
 with test_tabs
 
@@ -29,6 +29,23 @@ test "it warns of a promise that the outfit would claim and break" {
   tab.click("Bare back")
   expect tab.texts(css("[aria-label=Otto] .broken")) == ["Broken promise: no staghorn"]
   expect tab.texts(css("[aria-label=Otto] .tally")) == ["Otto −2"]
+}
+
+test "a neighbor's figures count a broken promise against the crab, and add up to its total" {
+  tab = open_game()
+  spend_tide(tab, "Post Office", ["Fire sponge"], "Promise to escort the mail")
+  do_four_chores(tab)
+  dress(tab, ["Fire sponge"])
+  expect tab.texts(css(".tally"))[1..3] == ["Otto −1", "Maureen −2"]
+  expect tab.texts(css("[data-of=otto] li"))
+    == ["The Admiral −2", "The Diva 0", "The Taxman 0", "You +1"]
+  expect tab.texts(css("[data-of=maureen] li"))
+    == ["The Admiral 0", "The Bishop 0", "The Taxman 0", "You −2"]
+
+  // A promise that stays with the Admiral is one that he'll be made to keep.
+  dress(tab, [])
+  expect tab.texts(css("[data-of=otto] li"))
+    == ["The Admiral +2", "The Diva 0", "The Taxman 0", "You +1"]
 }
 
 test "the charts are shown a sense at a time" {
