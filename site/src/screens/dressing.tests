@@ -250,3 +250,13 @@ test "warnings stay inside their card, down to 320 pixels" {
     }
   }
 }
+
+test "on a phone, the deeds are between the wardrobe and the charts" {
+  set_time_limit(120s)
+  tab = open_game()
+  tab.resize(320, 700)
+  wardrobe = tab.bounding_box(css(".wardrobe"))
+  cards = tab.bounding_box(css(".cards"))
+  expect wardrobe.y + wardrobe.height <= cards.y
+  expect cards.y + cards.height <= tab.bounding_box(css(".charts")).y
+}

@@ -1,0 +1,6 @@
+/* In one column, the deeds come before the charts. A chart has no control, so the keyboard's order
+   is still the order on the screen. */
+@media (max-width: 60rem) {
+  .sidebar { display: contents; }
+  .charts { order: 1; }
+}
