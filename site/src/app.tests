@@ -1,5 +1,9 @@
 import test_tabs { BrowserTab, css, open_tab }
-import ./playing { admiral_and_diva, open_game, play_five_visits, visit }
+import ./playing {
+  admiral_and_diva, dress, go_to_the_vote, open_game, open_saved, play_five_visits, visit,
+}
+import ./rules/plays { errand_visits, every_pearl }
+import ./rules/progress { Save }
 
 with test_tabs
 
@@ -24,6 +28,36 @@ test "every screen fits a phone, and opens at its top" {
   }
 
   expect fits(tab)
+}
+
+// A dialog and a pinned bar aren't part of the page's width.
+fn fits_with(tab: BrowserTab, part: Str) -> Bool {
+  box = tab.bounding_box(css(part))
+  fits(tab)
+    and box.x >= 0.0
+    and box.x + box.width <= 320.0
+    and not tab.overflows_horizontally(css(part))
+}
+
+test "the errand, the pearls, Seasons and the last word fit 320 pixels" {
+  set_time_limit(240s)
+  tab = open_saved(Save { season: errand_visits(:costume), pearls: Set.of(every_pearl) })
+  tab.resize(320, 580)
+  dress(tab, ["Sand dollars"])
+  expect fits_with(tab, ".errand") and fits_with(tab, ".entrance")
+  go_to_the_vote(tab)
+  expect fits_with(tab, ".winnings") and fits_with(tab, ".finale")
+  for button in ["Seasons", "How to play"] {
+    tab.click(button)
+    expect fits_with(tab, "dialog")
+    tab.press("escape")
+  }
+
+  tab.click("Seasons")
+  tab.click("Start the Treasury Ball")
+  tab.click("New season")
+  expect fits_with(tab, ".reminder") and tab.is_focused(css("h2"))
+  expect tab.bounding_box(css("h1")).y >= 0.0
 }
 
 test "a double click on Get dressed doesn't do the deed that appears beneath it" {

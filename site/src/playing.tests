@@ -23,7 +23,10 @@ pub fn open_saved(save: Save) -> BrowserTab {
 
 // Invited and Errand from each earlier season, which is just enough to open this one.
 pub fn pearls_opening(ball: Ball) -> Set<Pearl> {
-  Set.of(Ball.all[..Int(ball)].flat_map(it => Prize.all[..2].map(prize => Pearl { ball: it, prize })))
+  Set.of(Ball.all[..Int(ball)].flat_map(it => Prize.all[..2].map(prize => Pearl {
+    ball: it,
+    prize,
+  })))
 }
 
 pub fn open_season(season: Season) -> BrowserTab {

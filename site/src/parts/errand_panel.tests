@@ -8,6 +8,7 @@ test "while dressing, the player sees the errand and how the originals stand so 
   tab = open_game()
   expect tab.texts(css(".errand h3")) == ["Errand: Leave the Admiral disgraced."]
   expect tab.has_text(css(".errand"), "lobster pot")
+  expect tab.texts(css(".reminder")) == ["Your errand: Leave the Admiral disgraced."]
 
   spend_tide(tab, "Post Office", ["Fire sponge"], "Promise to escort the mail")
   spend_tide(tab, "Bakery", ["Tube sponge"], "Climb the wedding cake")

@@ -1,15 +1,13 @@
 import test_tabs { css }
 import ../playing { go_to_the_vote, open_saved }
-import ../rules/calendar { Ball }
 import ../rules/pearls { Pearl }
-import ../rules/plays { errand_visits }
+import ../rules/plays { errand_visits, every_pearl }
 import ../rules/progress { Save }
 
 test "the fifteenth pearl brings the picture and the last word, and the fourteenth doesn't"
     with test_tabs {
   // This play earns the first of these, and not the second.
   missing = Pearl { ball: :reef, prize: each(Prize.errand, Prize.honor) }
-  every_pearl = Ball.all.flat_map(ball => Prize.all.map(prize => Pearl { ball, prize }))
   tab = open_saved(Save {
     season: errand_visits(:reef),
     pearls: Set.of(every_pearl.filter(it => it != missing)),

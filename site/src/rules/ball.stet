@@ -101,17 +101,23 @@ proof fn visits_add_up(season: Season, identity: Identity, neighbor: Neighbor, c
 }
 
 // The hearts that someone had from the neighbor until the crab came in to the ball, at what they're
-// worth now. So a promise that the entrance hands to the crab, broken, is already counted against it.
+// worth now. So a promise that the entrance hands to the crab, broken, is already counted against
+// it.
 pub fn hearts_at_the_door(season: Season, identity: Identity, neighbor: Neighbor) -> Int {
   memories(season)
     .filter(it => it.witness == neighbor and it.credited_at_the_door() == identity)
     .sum(memory => worth(season, memory))
 }
 
-// A neighbor's figures for the crab, and for whoever it takes the crab for at the ball, add up to the
-// hearts that it votes by. Any other figure is just that celebrity's hearts.
+// A neighbor's figures for the crab, and for whoever it takes the crab for at the ball, add up to
+// the hearts that it votes by. Any other figure is just that celebrity's hearts.
 pub proof fn figures_add_up(season: Season, neighbor: Neighbor, other: Identity) {
-  spec seeming = if season.ball_outfit is some(outfit) { neighbor.recognize(outfit) } else { Identity.you }
+  spec seeming = if season.ball_outfit is some(outfit) {
+    neighbor.recognize(outfit)
+  } else {
+    Identity.you
+  }
+
   claim hearts(season, :you, neighbor)
     == hearts_at_the_door(season, :you, neighbor)
       + if seeming == :you { 0 } else { hearts_at_the_door(season, seeming, neighbor) }

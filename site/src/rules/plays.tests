@@ -1,7 +1,7 @@
 // Seasons for the tests of the rules to share.
 import ./calendar { Ball }
 import ./deeds { Deed }
-import ./pearls { Pearl }
+import ./pearls { Pearl, Prize }
 import ./season { Season }
 import ./wardrobe { Outfit }
 
@@ -90,3 +90,5 @@ pub fn errand_visits(ball: Ball) -> Season {
 // What those visits win in the first season.
 pub const reef_pair =
   Set.of([Pearl { ball: :reef, prize: :invited }, Pearl { ball: :reef, prize: :errand }])
+
+pub const every_pearl = Ball.all.flat_map(ball => Prize.all.map(prize => Pearl { ball, prize }))

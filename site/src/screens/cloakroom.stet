@@ -39,7 +39,8 @@ pub view Cloakroom() {
       <div class="paper entrance onward">
         <p role="status">
           <b>"{votes(@rehearsal).with_noun("vote", "votes")} in this outfit."</b>
-          " You need {votes_for_an_invitation}. {done_or_not(is_errand_done(@rehearsal))}."
+          " You need {votes_for_an_invitation}. "
+          <b>"{done_or_not(is_errand_done(@rehearsal))}."</b>
         </p>
         <button class="primary" on.click={game.enter_ball()}>"Make your entrance"</button>
       </div>

@@ -11,6 +11,7 @@ import ../parts/wardrobe_panel { Wardrobe }
 import ../rules/ball { hearts_for_a_vote, votes, votes_for_an_invitation }
 import ../rules/calendar { Tide }
 import ../rules/citizens { Neighbor }
+import ../words/briefs { brief }
 import ../words/names { caption, seeming }
 
 pub view Dressing(tide: Tide) {
@@ -21,6 +22,7 @@ pub view Dressing(tide: Tide) {
   <tabs.Panel id="places" class="workbench">
     <div class="scene mirror"><Room place={@place} outfit={game.outfit}/></div>
     <div class="sidebar">
+      <p class="paper reminder"><b>"Your errand: "</b>{brief(game.ball).task}</p>
       <Wardrobe/>
       <div class="paper charts">
         for neighbor in @place.witnesses() {
