@@ -139,6 +139,13 @@ const old_vote = old_first_visits
   + `{"tide":"fifth","outfit":{"head":"tube_sponge"},"deed":"enter_tuba"}],"ball_outfit":{}},`
   + `"place":"bandstand","outfit":{},"is_reading":false,"arrivals_seen":5}`
 
+test "a save from the third tide, before there were seasons, opens there with no pearls" {
+  tab = open_save(old_third_tide)
+  expect tab.is_visible("Tide 3 of 5") and tab.is_visible("The Reef Ball")
+  tab.click("Seasons")
+  expect tab.is_visible("0 of 15 pearls")
+}
+
 test "a save from before there were seasons is the Reef Ball, with no pearls before the vote" {
   tab = open_save(each(old_third_tide, old_vote.replace(`seen":5`, `seen":4`)))
   tab.click("Turn back")
@@ -148,6 +155,8 @@ test "a save from before there were seasons is the Reef Ball, with no pearls bef
 test "a save from before there were seasons has its pearls if it's at the vote, and keeps them" {
   tab = open_save(old_vote)
   expect tab.texts(css("h2")) == ["You are invited"]
+  expect tab.texts(css(".winnings li")) == ["Invited", "Errand"]
+  expect tab.is_visible("You have 2 of 15 pearls.")
   tab.click("Turn back")
   expect saved_pearls(tab) == reef_pair
 }
