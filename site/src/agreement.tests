@@ -2,21 +2,25 @@
 // plays drawn seasons on the page, and compares each screen with what the tests' own build of the
 // rules says.
 import test_tabs { BrowserTab, css }
-import ./playing { dress, go_to, open_game }
+import ./playing { dress, go_to, open_season, pearls_opening }
 import ./rules/ball {
   deeds_of, ending, hearts, is_broken_promise, reputation, votes, votes_for_you, worth,
 }
+import ./rules/calendar { Tide }
 import ./rules/citizens { Identity, Neighbor, celebrities }
 import ./rules/deeds { Deed, Place }
 import ./rules/drawn { Twist, season_with }
+import ./rules/errands { is_errand_done }
 import ./rules/impressions { news }
 import ./rules/memories { Memory, memories, recall }
 import ./rules/originals { fate, left_with, pieces_owed, reclaimed_from }
+import ./rules/pearls { pearls_earned }
 import ./rules/season { Season }
 import ./rules/visits { Visit }
 import ./rules/wardrobe { Outfit, Piece }
 import ./rules/warnings { warnings }
-import ./words/endings { afterlife, headline }
+import ./words/briefs { brief }
+import ./words/endings { afterlife, fate_name, headline }
 import ./words/names { capitalized, caption, seeming, signed }
 import ./words/script { script }
 
@@ -25,12 +29,14 @@ with test_tabs
 test "every screen agrees with the rules, all through a season" {
   set_time_limit(300s)
   whole = season_with(each(Twist.all))
-  tab = open_game()
+  tab = open_season(Season(whole.ball))
+  check_timetable(tab, whole)
   var season = Season(whole.ball)
   for visit in whole.visits {
     go_to(tab, visit.deed.place.label)
     change_into(tab, visit.outfit)
     check_standings(tab, season, visit)
+    check_originals(tab, season)
     for deed in visit.deed.place.deeds() { check_card(tab, season, visit.outfit, deed) }
 
     tab.click(script(visit.deed).offer)
@@ -42,6 +48,7 @@ test "every screen agrees with the rules, all through a season" {
   outfit = whole.ball_outfit else panic("a drawn season has a ball")
   change_into(tab, outfit)
   check_cloakroom(tab, season, whole)
+  check_originals(tab, whole)
   tab.click("Make your entrance")
   for celebrity in celebrities {
     check_arrival(tab, whole, celebrity, outfit)
@@ -49,12 +56,38 @@ test "every screen agrees with the rules, all through a season" {
   }
 
   check_verdict(tab, whole)
+  check_winnings(tab, whole)
   tab.click("Gossip")
   expect tab.texts(css("tbody td")) == memories(whole).flat_map(it => gossip_row(whole, it))
 }
 
 fn change_into(tab: BrowserTab, outfit: Outfit) {
   dress(tab, outfit.pieces().map(piece => "{piece.label}"))
+}
+
+fn check_timetable(tab: BrowserTab, season: Season) {
+  ball = season.ball
+  entries =
+    Tide.all.map(it => "{it.label}: {ball.caller(it).label} calls at the {ball.calls_at(it).label}")
+  expect tab.texts(css(".tides .sr-only")) == entries
+  for tide in Tide.all {
+    expect tab.count(css(".tides > :nth-child({Int(tide) + 1}) .tint-{ball.caller(tide).name}"))
+      == 1
+  }
+
+  tab.click("How to play")
+  expect tab.texts(css("dialog li")).filter(it => it.contains("calls at")) == entries
+  tab.press("escape")
+}
+
+// In the cloakroom, this is given the season as the ball will leave it.
+fn check_originals(tab: BrowserTab, season: Season) {
+  expect tab.texts(css(".errand h3")) == ["Errand: {brief(season.ball).task}"]
+  expect tab.texts(css(".originals li")) == celebrities.map(it => {
+    owed = pieces_owed(season, it).map(piece => "the {piece.label.lower_ascii()}")
+    debts = if owed.is_empty() { "" } else { " Owes {owed.join(" and ")}" }
+    "{caption(it)} {signed(reputation(season, it))} {fate_name(fate(season, it))}{debts}"
+  })
 }
 
 fn check_standings(tab: BrowserTab, season: Season, visit: Visit) {
@@ -68,6 +101,9 @@ fn check_standings(tab: BrowserTab, season: Season, visit: Visit) {
   expect tab.has_text(css(".goal"), "Votes so far: {votes(season)}.")
   expect tab.has_text(css(".outlook"), "is about to walk in")
     == (season.ball.calls_at(visit.tide) == visit.deed.place)
+  expect tab.texts(
+    css("[role=tab]:has(.expected .tint-{season.ball.caller(visit.tide).name}) .place-name")
+  ) == ["{season.ball.calls_at(visit.tide).label}"]
   for witness in witnesses {
     check_opinions(tab, season, witness)
     closest = seeming(witness.recognize(visit.outfit))
@@ -161,6 +197,7 @@ fn check_cloakroom(tab: BrowserTab, before: Season, after: Season) {
   expect tab.texts(css(".won .tally"))
     == Neighbor.all.filter(it => votes_for_you(after, it)).map(it => tally[Int(it)])
   expect tab.has_text(css(".entrance"), "{votes(after).with_noun("vote", "votes")} in this outfit.")
+  expect tab.texts(css(".judgment")) == [judgment(after)]
 
   for neighbor in Neighbor.all {
     expect tab.texts(css("[data-of={neighbor.name}] li")) == neighbor.acquaintances()
@@ -228,6 +265,20 @@ fn check_verdict(tab: BrowserTab, season: Season) {
     == celebrities.map(it => "{afterlife(it, fate(season, it))} {signed(reputation(season, it))}")
   check_spoken_ballots(tab)
   check_remarks(tab, season, :you)
+}
+
+fn judgment(season: Season) -> Text {
+  if is_errand_done(season) { "Errand done" } else { "Errand not done" }
+}
+
+fn check_winnings(tab: BrowserTab, season: Season) {
+  (words, earned) = (brief(season.ball), pearls_earned(season))
+  expect tab.texts(css(".winnings h3"))[0] == judgment(season)
+  expect tab.texts(css(".upshot"))
+    == ["{if is_errand_done(season) { words.done } else { words.not_done }}"]
+  expect tab.texts(css(".winnings li")) == earned.map(it => "{it.prize.label}")
+  expect tab.texts(css(".total"))
+    == ["You have {pearls_opening(season.ball).size + earned.size} of 15 pearls."]
 }
 
 // A screen reader is told each ballot that's in the picture, once and in the same order.

@@ -1,6 +1,7 @@
 // Seasons drawn at random, for the tests that compare the page with the rules.
 import random
 import ./ball { ending, is_broken_promise }
+import ./calendar { Ball }
 import ./citizens { celebrities }
 import ./deeds { Deed, Place }
 import ./memories { Memory, memories }
@@ -21,7 +22,8 @@ pub type Twist =
   | invited
   | original_owes_claw_piece
 
-// Draws until a season has the twist. Each twist has seeds of its own.
+// Draws until a season has the twist. Each twist has seeds of its own, and the twists take the balls
+// in turn.
 pub fn season_with(twist: Twist) -> Season {
   for attempt in 0..5000 {
     season = drawn_season(attempt * Twist.all.size + Int(twist))
@@ -73,7 +75,7 @@ fn is_held_by_onlooker_alone(host: Memory, onlooker: Memory) -> Bool {
 // A whole season, ball and all. Any can be drawn, but those that go back to a place or an outfit
 // are likelier, since little happens in the others.
 pub fn drawn_season(seed: Int) -> Season {
-  var dice = random.new(u64(seed)), played = Season(:reef)
+  var dice = random.new(u64(seed)), played = Season(Ball.all[seed % Ball.all.size])
   while played.ball_outfit is none {
     worn = drawn_outfit(edit dice, played)
     if played.tide() is none {
