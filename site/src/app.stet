@@ -3,6 +3,7 @@ import widgets/dialog
 import widgets/tooltips
 import ./game
 import ./parts/top_bar { TopBar }
+import ./rules/progress { Progress }
 import ./screens/arrival { Arrival }
 import ./screens/cloakroom { Cloakroom }
 import ./screens/dressing { Dressing }
@@ -15,6 +16,11 @@ claim never uses Storage.set except [game.change]
 
 // Nor can one start over unless the player has agreed to it.
 claim before game.start_over(_) { dialog.confirm returned true }
+
+// Choosing a season is the only other way to start one, and that can't erase a visit unasked.
+claim before Progress.start(progress, _) {
+  progress.season.visits.is_empty() or dialog.confirm returned true
+}
 
 view Page() {
   <main class="light reef">

@@ -58,7 +58,7 @@ pub fn turn_back() { change(it => it.turn_back()) }
 // that it was asked about.
 pub fn ask_to_start(chosen: Ball) -> ignorable Bool {
   if @season.visits.is_empty() {
-    change(it => if it.season.visits.is_empty() { it.start(chosen) })
+    change(it => it.start(chosen))
     return true
   }
 

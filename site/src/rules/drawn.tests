@@ -22,8 +22,8 @@ pub type Twist =
   | invited
   | original_owes_claw_piece
 
-// Draws until a season has the twist. Each twist has seeds of its own, and the twists take the balls
-// in turn.
+// Draws until a season has the twist. Each twist has seeds of its own, and the twists take the
+// balls in turn.
 pub fn season_with(twist: Twist) -> Season {
   for attempt in 0..5000 {
     season = drawn_season(attempt * Twist.all.size + Int(twist))

@@ -5,7 +5,7 @@ import ./memories { Memory, credit, is_in_order, memories }
 import ./season { Season }
 import ./wardrobe { Piece }
 
-// This covers the files that are imported too, which are all the rules but impressions.stet.
+// This covers the files that are imported too.
 must not panic
 
 // Everything that anyone still credits to this identity.

@@ -1,5 +1,6 @@
 // All that's saved: the season in play, how much of it has been shown, and the pearls won so far.
 import json { Json }
+import ./ball { rehearse }
 import ./calendar { Ball }
 import ./citizens { celebrities }
 import ./deeds { Deed, Place }
@@ -47,6 +48,11 @@ pub fn Progress.do_deed(edit self, deed: Deed) {
 }
 
 pub fn Progress.enter_ball(edit self) {
+  // The ball is the very season that the cloakroom rehearsed.
+  claim if succeeds {
+    @season == rehearse(old @season, (old @season).wearable(@outfit))
+  }
+
   @season.enter_ball(@season.wearable(@outfit))
   @arrivals_seen = 0
 }
