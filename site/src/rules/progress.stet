@@ -1,7 +1,7 @@
 // All that's saved: the season in play, how much of it has been shown, and the pearls won so far.
 import json { Json }
 import ./ball { rehearse }
-import ./calendar { Ball }
+import ./calendar { Ball, Tide }
 import ./citizens { celebrities }
 import ./deeds { Deed, Place }
 import ./pearls { Pearl, deserves, is_open, pearls_earned }
@@ -78,6 +78,13 @@ pub fn Progress.turn_back(edit self) {
   }
 
   @season.turn_back()
+  @is_reading = false
+}
+
+// Strikes out a visit, and goes back to its place and outfit.
+pub fn Progress.strike(edit self, tide: Tide) {
+  struck = @season.strike(tide)
+  (@place, @outfit) = (struck.deed.place, struck.outfit)
   @is_reading = false
 }
 

@@ -39,6 +39,19 @@ test "going in again after a vote wins nothing until the arrivals are over" {
   expect load(progress.stand_in()).pearls.is_empty()
 }
 
+test "a strike at the ball wins no pearl and loses none, and goes back to dressing" {
+  arrivals = each(0..=5)
+  var progress = load(Save { season: errand_visits(:reef), is_reading: true })
+  progress.enter_ball()
+  for _ in 0..arrivals { progress.next_arrival() }
+
+  progress.strike(:second)
+  expect progress.pearls == if arrivals == 5 { reef_pair } else { Set<Pearl>() }
+  expect progress.season.tide() == some(:fifth) and not progress.is_reading
+  expect progress.place == :tavern and progress.outfit == Outfit { back: :kelp_cloak }
+  expect load(progress.stand_in()) == progress
+}
+
 test "only an open season can be started or loaded" {
   ball = each(Ball.all)
   var progress = load(Save { pearls: reef_pair })

@@ -126,6 +126,26 @@ pub fn Season.turn_back(edit self) {
   if @ball_outfit is none { @visits.pop() } else { @ball_outfit = none }
 }
 
+// The later visits that wear a piece which this tide's blunder gave the crab.
+pub fn Season.relying_on(self, tide: Tide) -> List<Visit> {
+  struck = @visits.get(Int(tide)) else return []
+  :blunder(loot) = struck.deed.kind else return []
+  @visits.filter(visit => visit.outfit.has(loot))
+}
+
+// Makes it as if this tide's visit had never been paid, by paying the others again from the start.
+// That's refused if one of them would be wearing a piece that the crab never came by.
+pub fn Season.strike(edit self, tide: Tide) -> Visit {
+  struck = copy (@visits.get(Int(tide)) else fail Refusal.wrong_time)
+  var replayed = Season(@ball)
+  for visit in @visits {
+    if visit.tide != tide { replayed.visit(visit.outfit, visit.deed) }
+  }
+
+  self = replayed
+  struck
+}
+
 // However the player has chosen, there's a deed left to do on every tide, in any outfit.
 pub proof fn no_dead_end(season: Season) {
   claim any deed: Deed { deed.needs is none and not season.has_done(deed) }
