@@ -2,7 +2,7 @@
 // it here, and change it only through these functions.
 import storage
 import widgets/dialog
-import ./rules/calendar { Ball }
+import ./rules/calendar { Ball, Tide }
 import ./rules/citizens { celebrities }
 import ./rules/deeds { Deed, Place }
 import ./rules/progress { Progress }
@@ -42,7 +42,8 @@ pub fn take_off(slot: Slot) { change(it => it.outfit = it.outfit.without(slot)) 
 
 pub fn choose_place(next: Place) { change(it => it.place = next) }
 
-// The page offers only what the rules allow, so only a bug can make this or `enter_ball` fail.
+// The page offers only what the rules allow, so only a bug can make this, `enter_ball` or
+// `strike` fail.
 pub fn do_deed(deed: Deed) { change(it => it.do_deed(deed)) }
 
 pub fn read_on() { change(it => it.is_reading = false) }
@@ -52,6 +53,8 @@ pub fn enter_ball() { change(it => it.enter_ball()) }
 pub fn next_arrival() { change(it => it.next_arrival()) }
 
 pub fn turn_back() { change(it => it.turn_back()) }
+
+pub fn strike(tide: Tide) { change(it => it.strike(tide)) }
 
 // Starts a season, and asks first if that would erase a visit. Returns false if the player
 // declines. Another tab can play on while the question is open, and a yes is only for the season

@@ -53,6 +53,11 @@ pub fn spend_tide(tab: BrowserTab, place: Str, pieces: [Text], deed: Str) {
   tab.click(css(".onward button"))
 }
 
+pub fn strike(tab: BrowserTab, tide: Int, deed: Str) {
+  tab.click("Gossip")
+  tab.click("Strike out tide {tide}: {deed}")
+}
+
 pub fn do_four_chores(tab: BrowserTab) {
   spend_tide(tab, "Bakery", [], "Sweep up the crumbs")
   spend_tide(tab, "Post Office", [], "Lick the stamps")

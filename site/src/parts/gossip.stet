@@ -1,4 +1,4 @@
-// A table of everything that anyone remembers.
+// The visits so far, and a table of everything that anyone remembers.
 import fields
 import extra/data_table
 import widgets/dialog
@@ -10,6 +10,7 @@ import ../rules/visits { Evidence }
 import ../words/names { capitalized }
 import ../words/script { script }
 import ./heart_count { Hearts }
+import ./visit_list { VisitList }
 
 pub data Rumor {
   tide: Int,
@@ -36,6 +37,7 @@ pub view Gossip(on.close) {
 
   <dialog.Dialog class="notes" aria-label="Reef gossip" on.close={on.close()}>
     <h2 tabindex="-1" autofocus>"Reef gossip"</h2>
+    if not game.season.visits.is_empty() { <VisitList on.strike={on.close()}/> }
     <data_table.Table
       table={@table}
       label="Who believes what"

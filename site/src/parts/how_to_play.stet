@@ -61,6 +61,12 @@ pub view HowToPlay(ball: Ball, on.close) {
       <li>"Errand: invited, with the errand done"</li>
       <li>"Honor: all 6 votes"</li>
     </ul>
+    <h3>"Striking out a visit"</h3>
+    <p>
+      "Gossip lists your visits. Strike one out, and it was never paid: the later ones each move up a"
+      " tide, and meet that tide’s caller. There’s no redo, but you keep your pearls. A blunder has"
+      " to stay for as long as a later visit wears its piece."
+    </p>
     <h3>"Reading a chart"</h3>
     <p>
       "The dark dot is you, and each piece moves it. The color of its tile says who you’re closest"

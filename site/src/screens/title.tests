@@ -37,3 +37,10 @@ test "How to play explains errands, pearls and the four fates" with test_tabs {
     expect tab.texts(css("dialog li")).count(it => it.starts_with("{term}: ")) == 1
   }
 }
+
+test "How to play explains striking out a visit" with test_tabs {
+  tab = open_tab("/")
+  tab.click("Get dressed")
+  tab.click("How to play")
+  expect tab.has_text(css("dialog"), "Gossip lists your visits. Strike one out")
+}

@@ -1,0 +1,56 @@
+// The visits paid so far, each with a button that strikes it out.
+import ../game
+import ../rules/visits { Visit }
+import ../rules/wardrobe { Outfit }
+import ../words/names { capitalized, listed }
+import ../words/script { script }
+
+pub view VisitList(on.strike) {
+  <h3 id="your-visits">"Your visits"</h3>
+  <ol class="visits" aria-labelledby="your-visits">
+    for visit in game.season.visits key visit.deed {
+      <Entry visit={visit} on.strike={on.strike()}/>
+    }
+  </ol>
+}
+
+view Entry(visit: Visit, on.strike) {
+  live number = Int(visit.tide) + 1
+  live offer = script(visit.deed).offer
+  live wearers = game.season.relying_on(visit.tide)
+
+  <li>
+    <div>
+      <p class="paid"><span class="eyebrow">"Tide {@number}"</span> " " <b>{@offer}</b></p>
+      <div id="about-{visit.deed.name}">
+        <p class="outfit">{outfit_words(visit.outfit)}</p>
+        if visit.deed.kind is :blunder(loot) and not @wearers.is_empty() {
+          <p class="needed">
+            "You got the {loot.label.lower_ascii()} here, and wore it later. Strike out {tides_of(@wearers)} first."
+          </p>
+        }
+      </div>
+    </div>
+    <button
+      aria-label="Strike out tide {@number}: {@offer}"
+      aria-describedby="about-{visit.deed.name}"
+      disabled={not @wearers.is_empty()}
+      on.click={
+        game.strike(visit.tide)
+        on.strike()
+      }
+    >
+      "Strike out"
+    </button>
+  </li>
+}
+
+fn outfit_words(outfit: Outfit) -> Text {
+  worn = outfit.pieces().map(piece => piece.label.lower_ascii())
+  if worn.is_empty() { "Bare" } else { capitalized(listed(worn)) }
+}
+
+fn tides_of(visits: [Visit]) -> Text {
+  numbers = listed(visits.map(visit => "{Int(visit.tide) + 1}"))
+  if visits.size == 1 { "tide {numbers}" } else { "tides {numbers}" }
+}
