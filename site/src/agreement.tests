@@ -15,6 +15,7 @@ import ./rules/impressions { news }
 import ./rules/memories { Memory, memories, recall }
 import ./rules/originals { fate, left_with, pieces_owed, reclaimed_from }
 import ./rules/pearls { pearls_earned }
+import ./rules/plays { play }
 import ./rules/season { Season }
 import ./rules/visits { Visit }
 import ./rules/wardrobe { Outfit, Piece }
@@ -59,6 +60,25 @@ test "every screen agrees with the rules, all through a season" {
   check_winnings(tab, whole)
   tab.click("Gossip")
   expect tab.texts(css("tbody td")) == memories(whole).flat_map(it => gossip_row(whole, it))
+  check_strike(tab, whole)
+}
+
+// Strikes out the earliest visit that can go, and compares with a season that never had it.
+fn check_strike(tab: BrowserTab, whole: Season) {
+  expect tab.texts(css(".visits li:has(:disabled) b"))
+    == whole.visits
+      .filter(it => not whole.relying_on(it.tide).is_empty())
+      .map(it => "{script(it.deed).offer}")
+
+  struck =
+    whole.visits.first_where(it => whole.relying_on(it.tide).is_empty()) else panic("the last can")
+  tab.click("Strike out tide {Int(struck.tide) + 1}: {script(struck.deed).offer}")
+  others = whole.visits.filter(it => it != struck).map(it => (it.outfit, it.deed))
+  rest = play(others, ball: whole.ball)
+  check_standings(tab, rest, Visit { ..struck, tide: :fifth })
+  check_originals(tab, rest)
+  tab.click("Gossip")
+  expect tab.texts(css("tbody td")) == memories(rest).flat_map(it => gossip_row(rest, it))
 }
 
 fn change_into(tab: BrowserTab, outfit: Outfit) {

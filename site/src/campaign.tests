@@ -1,9 +1,7 @@
 // One player wins all fifteen pearls, from a new game. Every answer here is the owner's.
 import test_tabs { BrowserTab, css, open_tab }
-import ./playing { dress, go_to_the_vote, open_game, spend_tide, visit }
-import ./rules/deeds { Deed }
+import ./playing { dress, go_to_the_vote, open_game, pay_visits, visit }
 import ./words/endings { last_word_of_all }
-import ./words/script { script }
 
 test "all fifteen pearls can be won" with test_tabs {
   set_time_limit(600s)
@@ -15,14 +13,6 @@ test "all fifteen pearls can be won" with test_tabs {
   go_bare(tab)
   dress_the_admiral(tab)
   win_the_other_honors(tab)
-}
-
-// Each move is a deed's card, and then the pieces to wear for it.
-fn pay_visits(tab: BrowserTab, moves: [List<Text>]) {
-  for move in moves {
-    deed = Deed.all.first_where(it => script(it).offer == move[0]) else panic("no such deed")
-    spend_tide(tab, deed.place.label, move[1..], move[0])
-  }
 }
 
 fn try_on(tab: BrowserTab, pieces: [Text], votes: Str, errand: Str) {

@@ -266,6 +266,24 @@ test "a press in a tab that's out of date changes nothing, and brings the tab up
   expect caught_up == tab.screen()
 }
 
+test "a tab that's out of date strikes out nothing, though another visit is now on that tide" {
+  tab = open_season(play(perfect_moves[..3]))
+  tab.click("Gossip")
+  newer = play(perfect_moves[1..3])
+  save_unheard(tab, Save { has_begun: true, season: newer })
+  tab.click("Strike out tide 1: Order the queue into line")
+  expect saved_season(tab) == newer and tab.is_visible("Tide 3 of 5")
+}
+
+test "two tabs that both have Gossip open each strike out the visit that was chosen" {
+  first = open_season(play(perfect_moves[..3]))
+  second = open_tab("/")
+  for tab in [first, second] { tab.click("Gossip") }
+  first.click("Strike out tide 1: Order the queue into line")
+  second.click("Strike out tide 1: Lend her the cathedral bells")
+  expect saved_season(first) == play(perfect_moves[2..3]) and first.is_visible("Tide 2 of 5")
+}
+
 test "a tab that's out of date can't start over, even once it has asked" {
   tab = open_game()
   visit(tab, "Tavern", [], "Wash the glasses")

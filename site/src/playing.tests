@@ -2,9 +2,11 @@
 import json
 import test_tabs { BrowserTab, css, open_blank_tab, open_tab }
 import ./rules/calendar { Ball }
+import ./rules/deeds { Deed }
 import ./rules/pearls { Pearl, Prize }
 import ./rules/progress { Save }
 import ./rules/season { Season }
+import ./words/script { script }
 
 pub const admiral_and_diva: List<Text> = ["Fire sponge", "Violet frill", "Vent stones"]
 
@@ -51,6 +53,14 @@ pub fn visit(tab: BrowserTab, place: Str, pieces: [Text], deed: Str) {
 pub fn spend_tide(tab: BrowserTab, place: Str, pieces: [Text], deed: Str) {
   visit(tab, place, pieces, deed)
   tab.click(css(".onward button"))
+}
+
+// Each move is a deed's card, and then the pieces to wear for it.
+pub fn pay_visits(tab: BrowserTab, moves: [List<Text>]) {
+  for move in moves {
+    deed = Deed.all.first_where(it => script(it).offer == move[0]) else panic("no such deed")
+    spend_tide(tab, deed.place.label, move[1..], move[0])
+  }
 }
 
 pub fn strike(tab: BrowserTab, tide: Int, deed: Str) {
