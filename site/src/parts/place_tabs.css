@@ -56,11 +56,12 @@
   stroke-width: 4;
 }
 
+/* The badge is on the host's side of the tab, since a name can reach to the other end. */
 .expected {
   --portrait: 1.75rem;
   position: absolute;
-  top: -0.35rem;
-  right: -0.2rem;
+  top: -0.45rem;
+  left: -0.25rem;
   display: grid;
   border-radius: 50%;
   box-shadow: 0 0 0 2px var(--gold);

@@ -1,6 +1,10 @@
 import test_tabs { BrowserTab, css }
-import ../playing { admiral_and_diva, do_four_chores, dress, go_to, open_game, spend_tide, visit }
+import ../playing {
+  admiral_and_diva, do_four_chores, dress, go_to, open_game, open_season, spend_tide, visit,
+}
+import ../rules/calendar { Ball }
 import ../rules/deeds { Deed }
+import ../rules/plays { errand_visits }
 import ../rules/wardrobe { Piece }
 
 with test_tabs
@@ -128,6 +132,29 @@ test "each place's name and hearts stay inside its tab, at any width" {
     for i, frame in tab.bounding_boxes(css("[role=tab]")) {
       expect labels[i].x + labels[i].width <= frame.x + frame.width
     }
+  }
+}
+
+test "the caller's badge covers no place's name, wherever they call and at any width" {
+  set_time_limit(240s)
+
+  // Between them, these have a caller at each of the six places.
+  (ball, tide) = each(
+    (Ball.costume, 0),
+    (:costume, 1),
+    (:costume, 2),
+    (:costume, 3),
+    (:costume, 4),
+    (:treasury, 0),
+  )
+  var season = errand_visits(ball)
+  while season.visits.size > tide { season.turn_back() }
+  tab = open_season(season)
+  for width in [320, 385, 390, 430, 641, 961, 1280] {
+    tab.resize(width, 700)
+    badge = tab.bounding_box(css(".expected"))
+    expect badge.x >= 0.0
+      and tab.bounding_boxes(css(".place-name")).all(it => not it.overlaps(badge))
   }
 }
 
