@@ -22,7 +22,7 @@ import ./rules/wardrobe { Outfit, Piece }
 import ./rules/warnings { warnings }
 import ./words/briefs { brief }
 import ./words/endings { afterlife, fate_name, headline }
-import ./words/names { capitalized, caption, seeming, signed }
+import ./words/names { capitalized, caption, listed, seeming, signed }
 import ./words/script { script }
 
 with test_tabs
@@ -246,9 +246,10 @@ fn check_arrival(tab: BrowserTab, season: Season, celebrity: Identity, outfit: O
   check_remarks(tab, season, celebrity)
   expect tab.texts(css(".realization .about")) == reclaimed_from(season, celebrity)
     .map(it => "{it.witness.label} moves it to you {signed(worth(season, it))}")
-  expect tab.texts(css(".owed")) == pieces_owed(season, celebrity).map(piece => {
-    "A promise is a promise. {capitalized(celebrity.label)} is made to wear the {piece.label.lower_ascii()}."
-  })
+  owed = pieces_owed(season, celebrity).map(piece => "the {piece.label.lower_ascii()}")
+  sentence =
+    "A promise is a promise. {capitalized(celebrity.label)} is made to wear {listed(owed)}."
+  expect tab.texts(css(".owed")) == if owed.is_empty() { List<Text>() } else { [sentence] }
 
   for piece in Piece.all {
     is_worn = tab.count(css(".original [data-piece={piece.name}]")) > 0

@@ -185,10 +185,8 @@ fn dress_the_admiral(tab: BrowserTab) {
 
   try_on(tab, ["Sand dollars"], "4 votes", "Errand done")
   tab.click("Make your entrance")
-  expect tab.texts(css(".owed")) == [
-    "A promise is a promise. The Admiral is made to wear the staghorn.",
-    "A promise is a promise. The Admiral is made to wear the pom-poms.",
-  ]
+  expect tab.texts(css(".owed"))
+    == ["A promise is a promise. The Admiral is made to wear the staghorn and the pom-poms."]
 
   for button in ["Next arrival"; 4][..] + ["On to the vote"] { tab.click(button) }
   expect standing(tab) == ("11 of 15 pearls", 5) and not tab.is_visible("Next season")

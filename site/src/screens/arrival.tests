@@ -1,5 +1,5 @@
 import test_tabs { css }
-import ../playing { do_four_chores, dress, open_game, play_five_visits, spend_tide }
+import ../playing { do_four_chores, dress, open_game, pay_visits, play_five_visits, spend_tide }
 
 with test_tabs
 
@@ -76,6 +76,22 @@ test "an original is thanked in each witness's own words, and wears what was pro
   for _ in 0..2 { tab.click("Next arrival") }
   expect tab.texts(css(".feeling text")) == ["−3 ♥"] and tab.has_text(css(".fate"), "is shocked")
   expect tab.count(css(".original [data-piece]")) == 0
+}
+
+test "an original who owes three pieces is told so once, in one sentence" {
+  tab = open_game()
+  pay_visits(tab, [
+    ["Promise to model her icing", "Violet frill"],
+    ["Promise to conduct her wedding", "Violet frill"],
+    ["Promise to lead the keep-fit", "Violet frill"],
+    ["Sweep up the crumbs"],
+    ["Lick the stamps"],
+  ])
+  tab.click("Make your entrance")
+  tab.click("Next arrival")
+  expect tab.texts(css(".owed")) == [
+    "A promise is a promise. The Duchess is made to wear the tube sponge, the sugar kelp and the pom-poms.",
+  ]
 }
 
 test "a remark worth no hearts leaves the Duchess with neither thanks nor blame" {
