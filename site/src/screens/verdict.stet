@@ -47,7 +47,7 @@ pub view Verdict(outfit: Outfit) {
           "{votes(game.season)} of {Neighbor.all.size} voted for you, and you needed {votes_for_an_invitation}."
         </p>
         <SpokenBallots/>
-        <p>{last_word(@result)}</p>
+        <p>{last_word(@result, game.ball)}</p>
       </article>
       <Winnings/>
       <Finale/>

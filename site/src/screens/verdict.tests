@@ -3,6 +3,7 @@ import ../playing {
   admiral_and_diva, dress, go_to_the_vote, open_game, open_season, play_five_visits, spend_tide,
   visit,
 }
+import ../rules/calendar { Ball }
 import ../rules/plays { errand_visits }
 
 with test_tabs
@@ -117,6 +118,23 @@ test "Play again asks first, and declining changes nothing" {
   tab.click("New season")
   expect tab.is_visible("Tide 1 of 5") and tab.is_disabled("Turn back")
   expect tab.is_focused(css("h2"))
+}
+
+test "each season's invitation has words of its own, and only the Reef Ball's is the first" {
+  invitations: List<(Ball, List<Text>, Text)> = [
+    (:reef, [], "the first thing that you have ever been given under your own name"),
+    (:scandal, [], "The Crab, allegedly"),
+    (:treasury, ["Tube sponge", "Violet frill"], "in triplicate"),
+    (:bare, [], "The card is blank"),
+    (:costume, ["Sand dollars"], "Come as anyone"),
+  ]
+
+  (ball, pieces, words) = each(invitations)
+  tab = open_season(errand_visits(ball))
+  dress(tab, pieces)
+  go_to_the_vote(tab)
+  expect tab.texts(css("h2")) == ["You are invited"] and tab.has_text(css(".invitation"), words)
+  expect tab.has_text(css(".invitation"), "first thing") == (ball == :reef)
 }
 
 test "the vote says how the errand went, and names the pearls that this play earns" {
