@@ -11,13 +11,13 @@ pub table headline(ending: Ending) -> Str {
 }
 
 pub table last_word(ending: Ending, ball: Ball) -> Str {
-  :turned_away | _ => "You watch the ball through a gap in the coral. It looks lovely. A passing wrasse mistakes you for a shrub, and you let him."
-  :invited | :reef => "The card is made out to “The Crab”. It’s the first thing that you have ever been given under your own name. You dance sideways until dawn."
-  :invited | :scandal => "The card is made out to “The Crab, allegedly”. Yours is the one name on the list that the Gazette has nothing on. You dance sideways past its photographer."
-  :invited | :treasury => "The card is made out to “The Crab”, in triplicate. You keep the pink copy, and declare the canapés. You dance sideways until the books close."
-  :invited | :bare => "The card is blank, in keeping with the theme, but everyone knows that it’s yours. You dance sideways in a bit of a draft."
-  :invited | :costume => "The card says “Come as anyone”, and someone has added “but we’ll know”. Three guests have come as you. You dance sideways with them all."
-  :guest_of_honor | _ => "You lead the first waltz, and the whole reef goes sideways after you. By next season, the Admiral is wearing a sponge in the hope of being mistaken for you."
+  :turned_away    | _         => "You watch the ball through a gap in the coral. It looks lovely. A passing wrasse mistakes you for a shrub, and you let him."
+  :invited        | :reef     => "The card is made out to “The Crab”. It’s the first thing that you have ever been given under your own name. You dance sideways until dawn."
+  :invited        | :scandal  => "The card is made out to “The Crab, allegedly”. Yours is the one name on the list that the Gazette has nothing on. You dance sideways past its photographer."
+  :invited        | :treasury => "The card is made out to “The Crab”, in triplicate. You keep the pink copy, and declare the canapés. You dance sideways until the books close."
+  :invited        | :bare     => "The card is blank, in keeping with the theme, but everyone knows that it’s yours. You dance sideways in a bit of a draft."
+  :invited        | :costume  => "The card says “Come as anyone”, and someone has added “but we’ll know”. Three guests have come as you. You dance sideways with them all."
+  :guest_of_honor | _         => "You lead the first waltz, and the whole reef goes sideways after you. By next season, the Admiral is wearing a sponge in the hope of being mistaken for you."
 }
 
 pub const last_word_of_all = "Fifteen pearls, and every one in your own name. The whole reef now knows you by color, by outline and by smell. On Tuesday the Admiral was mistaken for you in the Bakery. He had the cake put on your bill."
