@@ -4,8 +4,9 @@ import ./ball { rehearse }
 import ./calendar { Ball, Tide }
 import ./citizens { celebrities }
 import ./deeds { Deed, Place }
+import ./memories { memories }
 import ./pearls { Pearl, deserves, is_open, pearls_earned }
-import ./season { Season }
+import ./season { Season, is_remainder }
 import ./wardrobe { Outfit }
 
 must not panic
@@ -83,6 +84,32 @@ pub fn Progress.turn_back(edit self) {
 
 // Strikes out a visit, and goes back to its place and outfit.
 pub fn Progress.strike(edit self, tide: Tide) {
+  spec at = Int(tide)
+  claim @pearls == old @pearls
+  claim succeeds == (at < old @season.visits.size and (old @season).relying_on(tide).is_empty())
+  claim if fails { identical(self, old self) }
+
+  // The neighbors believe just what they would in a season that only ever had the other visits.
+  claim every fresh: Season {
+    if is_remainder(old @season, at, fresh) { succeeds and memories(@season) == memories(fresh) }
+  }
+
+  // The player is dressing for a free tide, and has lost no piece of the struck visit's outfit.
+  claim if succeeds {
+    was = (old @season).visits[at]
+    is_remainder(old @season, at, @season)
+      and @season.tide() is not none
+      and not @is_reading
+      and @place == was.deed.place
+      and @season.wearable(@outfit) == was.outfit
+  }
+
+  // Nobody is left remembering the deed, and nothing stops it being done again.
+  claim if succeeds {
+    deed = (old @season).visits[at].deed
+    not @season.has_done(deed) and every memory in memories(@season) { memory.deed != deed }
+  }
+
   struck = @season.strike(tide)
   (@place, @outfit) = (struck.deed.place, struck.outfit)
   @is_reading = false

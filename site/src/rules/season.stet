@@ -128,22 +128,92 @@ pub fn Season.turn_back(edit self) {
 
 // The later visits that wear a piece which this tide's blunder gave the crab.
 pub fn Season.relying_on(self, tide: Tide) -> List<Visit> {
+  claim every visit: Visit {
+    result.has(visit) == any later in Int(tide) + 1..@visits.size {
+      @visits[later] == visit and wears_loot(visit, @visits[Int(tide)])
+    }
+  }
+
   struck = @visits.get(Int(tide)) else return []
   :blunder(loot) = struck.deed.kind else return []
   @visits.filter(visit => visit.outfit.has(loot))
 }
 
+spec fn wears_loot(visit: Visit, source: Visit) -> Bool {
+  source.deed.kind is :blunder(loot)
+    and (visit.outfit.head == loot or visit.outfit.back == loot or visit.outfit.claws == loot)
+}
+
 // Makes it as if this tide's visit had never been paid, by paying the others again from the start.
 // That's refused if one of them would be wearing a piece that the crab never came by.
 pub fn Season.strike(edit self, tide: Tide) -> Visit {
+  spec at = Int(tide)
+  claim succeeds == (at < old @visits.size and (old self).relying_on(tide).is_empty())
+  claim if fails { identical(self, old self) }
+  claim if succeeds {
+    result == (old @visits)[at] and is_remainder(old self, at, self)
+  }
+
+  // A strike is never refused if the other visits could have been paid without it.
+  claim every fresh: Season {
+    if is_remainder(old self, at, fresh) { succeeds and self == fresh }
+  }
+
   struck = copy (@visits.get(Int(tide)) else fail Refusal.wrong_time)
+  prove every fresh: Season {
+    if is_remainder(self, at, fresh) {
+      every later in at + 1..@visits.size { not wears_loot(@visits[later], struck) }
+    }
+  } by {
+    if is_remainder(self, at, fresh) { loot_is_gone(self, at, fresh) }
+  }
+
   var replayed = Season(@ball)
-  for visit in @visits {
+  for done, visit in @visits {
+    invariant replayed.ball == @ball and replayed.ball_outfit is none
+    invariant replayed.visits.size == if done > at { done - 1 } else { done }
+    invariant every i, paid in replayed.visits {
+      was = @visits[if i < at { i } else { i + 1 }]
+      paid.outfit == was.outfit and paid.deed == was.deed
+    }
+
+    invariant every later in at + 1..done { not wears_loot(@visits[later], struck) }
+    invariant every piece: Piece {
+      if has_come_by(@visits[..done], piece) {
+        has_come_by(replayed.visits, piece) or (done > at and struck.deed.kind == :blunder(piece))
+      }
+    }
+
     if visit.tide != tide { replayed.visit(visit.outfit, visit.deed) }
   }
 
   self = replayed
   struck
+}
+
+// The rest has all the whole's visits but one, in the same order, and hasn't gone in to the ball.
+pub spec fn is_remainder(whole: Season, at: Int, rest: Season) -> Bool {
+  0 <= at < whole.visits.size
+    and rest.ball == whole.ball
+    and rest.ball_outfit is none
+    and rest.visits.size == whole.visits.size - 1
+    and every i, visit in rest.visits {
+      was = whole.visits[if i < at { i } else { i + 1 }]
+      visit.outfit == was.outfit and visit.deed == was.deed
+    }
+}
+
+// Only one blunder gives each piece, so a season that leaves it out never has that piece.
+proof fn loot_is_gone(whole: Season, at: Int, rest: Season) {
+  require is_remainder(whole, at, rest)
+  claim if whole.visits[at].deed.kind is :blunder(loot) { not has_come_by(rest.visits, loot) }
+  claim every later in at + 1..whole.visits.size {
+    not wears_loot(whole.visits[later], whole.visits[at])
+  }
+
+  prove every later in at + 1..whole.visits.size {
+    rest.visits[later - 1].outfit == whole.visits[later].outfit
+  }
 }
 
 // However the player has chosen, there's a deed left to do on every tide, in any outfit.
