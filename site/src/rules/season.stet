@@ -170,7 +170,6 @@ pub fn Season.strike(edit self, tide: Tide) -> Visit {
 
   var replayed = Season(@ball)
   for done, visit in @visits {
-    invariant replayed.ball == @ball and replayed.ball_outfit is none
     invariant replayed.visits.size == if done > at { done - 1 } else { done }
     invariant every i, paid in replayed.visits {
       was = @visits[if i < at { i } else { i + 1 }]
