@@ -1,6 +1,6 @@
 // One player wins all fifteen pearls, from a new game. Every answer here is the owner's.
 import test_tabs { BrowserTab, css, open_tab }
-import ./playing { dress, go_to_the_vote, open_game, pay_visits, visit }
+import ./playing { dress, go_to_the_vote, open_game, pay_visits, standing, visit }
 import ./words/endings { last_word_of_all }
 
 test "all fifteen pearls can be won" with test_tabs {
@@ -27,14 +27,6 @@ fn has_lot(tab: BrowserTab, lot: Str) -> Bool {
 fn earned(tab: BrowserTab) -> List<Text> { tab.texts(css(".winnings li")) }
 
 fn ballots(tab: BrowserTab) -> Text { tab.texts(css("[aria-label=Ballots] .hearts")).join(" ") }
-
-// What Seasons says of the total, and how many seasons it offers.
-fn standing(tab: BrowserTab) -> (Text, Int) {
-  tab.click("Seasons")
-  seen = (tab.texts(css(".pearl-total"))[0], tab.count(css(".season button")))
-  tab.click("Back to the reef")
-  seen
-}
 
 fn start_anew(tab: BrowserTab, button: Str) {
   tab.click(button)

@@ -68,6 +68,14 @@ pub fn strike(tab: BrowserTab, tide: Int, deed: Str) {
   tab.click("Strike out tide {tide}: {deed}")
 }
 
+// What Seasons says of the total, and how many seasons it offers.
+pub fn standing(tab: BrowserTab) -> (Text, Int) {
+  tab.click("Seasons")
+  seen = (tab.texts(css(".pearl-total"))[0], tab.count(css(".season button")))
+  tab.click("Back to the reef")
+  seen
+}
+
 pub fn do_four_chores(tab: BrowserTab) {
   spend_tide(tab, "Bakery", [], "Sweep up the crumbs")
   spend_tide(tab, "Post Office", [], "Lick the stamps")
