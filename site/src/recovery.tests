@@ -1,7 +1,13 @@
 // Pearls have to outlast whatever becomes of the saved season.
-import test_tabs { open_blank_tab, open_tab }
-import ./playing { go_to_the_vote, open_season, standing }
-import ./rules/plays { errand_visits }
+import json
+import random
+import test_tabs { BrowserTab, css, open_blank_tab, open_tab }
+import ./playing { go_to_the_vote, open_saved, open_season, standing }
+import ./rules/ball { rehearse }
+import ./rules/calendar { Ball }
+import ./rules/pearls { Pearl, is_open, pearls_earned }
+import ./rules/plays { bare, errand_visits, every_pearl, reef_pair }
+import ./rules/progress { Save }
 
 with test_tabs
 
@@ -32,4 +38,77 @@ test "pearls outlast a save by a tab of the one-season game, whether or not this
   tab.click("Start the Scandal Ball")
   tab.reload()
   expect tab.is_visible("The Scandal Ball") and standing(tab) == ("2 of 15 pearls", 2)
+}
+
+fn expect_pearls(tab: BrowserTab, won: Set<Pearl>) {
+  if tab.is_visible("Get dressed") { tab.click("Get dressed") }
+  tab.click("Seasons")
+  expect tab.texts(css(".pearl-total")) == ["{won.size} of 15 pearls"]
+  expect tab.texts(css(".season .pearls li")).map(it => not it.ends_with("not won"))
+    == every_pearl.map(it => won.has(it))
+  expect tab.texts(css(".season button"))
+    == Ball.all.filter(it => is_open(won, it)).map(it => "Start the {it.label}")
+  tab.click("Back to the reef")
+}
+
+// What can become of the save, behind the back of the tab that's being played.
+type Overwrite = old_game | old_title | fewer_pearls | garbage | removal
+
+table overwritten(overwrite: Overwrite) -> Text? {
+  :old_game     => old_staghorn
+  :old_title    => `{"has_begun":false,"season":{"visits":[]}}`
+  :fewer_pearls => json.encode(Save { has_begun: true })
+  :garbage      => `{`
+  :removal      => none
+}
+
+// The tab hears of it, or is frozen and misses it, or isn't open.
+type Timing = heard | missed | closed
+
+// Wins pearls at a vote in this tab, or hears of one in another tab's save.
+fn gain_pearls(tab: BrowserTab, edit won: Set<Pearl>, edit dice: random.Rng) {
+  ball = Ball.all[dice.below(Ball.all.size)]
+  if is_open(won, ball) {
+    season = rehearse(errand_visits(ball), bare)
+    last_arrival = Save { has_begun: true, season, arrivals_seen: 4, pearls: won }
+    tab.store(:local, key, json.encode(last_arrival))
+    tab.click("On to the vote")
+    won.extend(pearls_earned(season))
+  } else {
+    pearl = every_pearl[dice.below(every_pearl.size)]
+    tab.store(:local, key, json.encode(Save { has_begun: true, pearls: Set.of([pearl]) }))
+    won.add(pearl)
+  }
+}
+
+test "the page has just the pearls that it has ever had, whatever is saved over the game" {
+  set_time_limit(120s)
+  (overwrite, timing) = (each(Overwrite.all), each(Timing.all))
+  var dice = random.new(u64(Int(overwrite) * Timing.all.size + Int(timing)))
+  var won = Set.of(every_pearl.filter(_ => dice.below(3) == 0))
+  var tab = open_saved(Save { pearls: won })
+  for _ in 0..2 {
+    if timing == :closed {
+      tab.close()
+      tab = open_blank_tab()
+    }
+
+    tab.store(:local, key, overwritten(overwrite), is_heard: timing == :heard)
+    if timing == :closed { tab.visit("/") }
+    expect_pearls(tab, won)
+    gain_pearls(tab, edit won, edit dice)
+  }
+
+  tab.store(:local, key, overwritten(overwrite), is_heard: false)
+  tab.reload()
+  expect_pearls(tab, won)
+}
+
+// The old game's storage.slot sets aside a text that it can't read, or that it drops a field from.
+test "pearls outlast an old tab that saved over them before this build was ever opened" {
+  tab = open_blank_tab()
+  tab.store(:local, "{key}.{each("replaced", "unread")}", json.encode(Save { pearls: reef_pair }))
+  tab.store(:local, key, old_staghorn)
+  tab.visit("/")
+  expect_pearls(tab, reef_pair)
 }
