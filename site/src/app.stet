@@ -10,9 +10,11 @@ import ./screens/dressing { Dressing }
 import ./screens/outcome { Outcome }
 import ./screens/title { Title }
 import ./screens/verdict { Verdict }
+import ./strongbox
 
-// No handler, however it's added, can save without checking that its tab is up to date.
-claim never uses Storage.set except [game.change]
+// No handler, however it's added, can save the game without checking that its tab is up to date.
+// The strongbox needs no such check, since it can only add pearls.
+claim never uses Storage.set except [game.change, strongbox.keep]
 
 // Nor can one start over unless the player has agreed to it.
 claim before game.start_over(_) { dialog.confirm returned true }

@@ -2,19 +2,23 @@
 // it here, and change it only through these functions.
 import storage
 import widgets/dialog
+import ./strongbox
 import ./rules/calendar { Ball, Tide }
 import ./rules/citizens { celebrities }
 import ./rules/deeds { Deed, Place }
+import ./rules/hoard { pearls_listed }
 import ./rules/progress { Progress }
 import ./rules/wardrobe { Piece, Slot }
 
-live saved = storage.slot("mistaken-for-the-admiral", Progress())
+const save_key = "mistaken-for-the-admiral"
+
+live saved = storage.slot(save_key, Progress(), on.outside_change: keep_pearls())
 
 pub live is_save_unreadable = @saved.is_unreadable
 pub live has_begun = @saved.value.has_begun
 pub live season = @saved.value.season
 pub live ball = @season.ball
-pub live pearls = @saved.value.pearls
+pub live pearls = @saved.value.pearls.union(strongbox.pearls)
 pub live place = @saved.value.place
 pub live outfit = @season.wearable(@saved.value.outfit)
 
@@ -30,8 +34,26 @@ pub live arriving = celebrities.get(@saved.value.arrivals_seen)
 // A tab can miss another's saves, as when it's frozen. What the player chose there was meant for a
 // game that has gone, so all that it does is bring the tab up to date.
 fn change<E>(make_change: pure fn(edit Progress) fails E) fails E {
-  shown = @saved.value
-  @saved.change(it => if it == shown { make_change(edit it) })
+  (shown, kept) = (@saved.value, strongbox.pearls)
+  @saved.change(it => if it == shown {
+    it = it.with_pearls(kept)
+    make_change(edit it)
+  })
+
+  keep_pearls()
+}
+
+task keep_pearls_on_opening { keep_pearls() }
+
+// A slot sets aside a text that it can't read or drops a field from, even in an old tab. That's the
+// only copy of any pearls that were saved before there was a strongbox.
+fn keep_pearls() {
+  var found = copy @saved.value.pearls
+  for name in ["{save_key}.unread", "{save_key}.replaced"] {
+    if Storage.get(:local, name) is some(text) { found.add_all(pearls_listed(text)) }
+  }
+
+  strongbox.keep(found)
 }
 
 pub fn begin() { change(it => it.has_begun = true) }

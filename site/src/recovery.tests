@@ -112,3 +112,24 @@ test "pearls outlast an old tab that saved over them before this build was ever 
   tab.visit("/")
   expect_pearls(tab, reef_pair)
 }
+
+test "pearls that the strongbox had no room for go in at the next move" {
+  tab = open_blank_tab()
+  tab.store(:local, key, json.encode(Save { has_begun: true, pearls: reef_pair }))
+  tab.set_storage_full(true)
+  tab.visit("/")
+  tab.set_storage_full(false)
+  tab.click("Staghorn")
+  tab.store(:local, key, old_staghorn)
+  tab.reload()
+  expect_pearls(tab, reef_pair)
+}
+
+test "a tab that missed another's pearl keeps it, along with its own" {
+  tab = open_saved(Save { pearls: reef_pair })
+  theirs = Set.of([Pearl { ball: :reef, prize: :honor }])
+  tab.store(:local, "{key}-pearls", json.encode(Save { pearls: theirs }), is_heard: false)
+  tab.click("Staghorn")
+  tab.store(:local, key, old_staghorn)
+  expect_pearls(tab, reef_pair.union(theirs))
+}

@@ -1,4 +1,4 @@
-// All that's saved: the season in play, how much of it has been shown, and the pearls won so far.
+// The saved game: the season in play, how much of it has been shown, and the pearls won so far.
 import json { Json }
 import ./ball { rehearse }
 import ./calendar { Ball, Tide }
@@ -125,6 +125,17 @@ pub fn Progress.start(edit self, ball: Ball) {
 
   if not is_open(@pearls, ball) { return }
   self = Progress { has_begun: true, season: Season(ball), pearls: @pearls }
+}
+
+// The same game, with any pearls that it had lost and that were kept elsewhere.
+pub fn Progress.with_pearls(take self, kept: Set<Pearl>) -> Progress {
+  claim every pearl: Pearl {
+    result.pearls.has(pearl) == ((old @pearls).has(pearl) or kept.has(pearl))
+  }
+
+  claim result == Progress { ..old self, pearls: result.pearls }
+
+  Progress { ..self, pearls: @pearls.union(kept) }
 }
 
 // What a save says, which may break the rules. One from before there were pearls lists none.

@@ -1,0 +1,11 @@
+// A second copy of the pearls, under a key that no older version of the game knows or saves over.
+import storage
+import ./rules/hoard { Hoard }
+import ./rules/pearls { Pearl }
+
+// If storage is blocked, it's for the game's own slot to say so.
+live saved = storage.slot("mistaken-for-the-admiral-pearls", Hoard(), shows_notice: false)
+
+pub live pearls = @saved.value.pearls
+
+pub fn keep(found: Set<Pearl>) { @saved.change(it => it.add(found)) }
