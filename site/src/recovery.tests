@@ -1,13 +1,14 @@
 // Pearls have to outlast whatever becomes of the saved season.
 import json
 import random
-import test_tabs { BrowserTab, css, open_blank_tab, open_tab }
+import test_tabs { BrowserTab, css, open_blank_tab, open_tab, role }
 import ./playing { go_to_the_vote, open_saved, open_season, standing }
 import ./rules/ball { rehearse }
 import ./rules/calendar { Ball }
 import ./rules/pearls { Pearl, is_open, pearls_earned }
-import ./rules/plays { bare, errand_visits, every_pearl, reef_pair }
+import ./rules/plays { bare, errand_visits, every_pearl, play, reef_pair }
 import ./rules/progress { Save }
+import ./rules/wardrobe { Outfit }
 
 with test_tabs
 
@@ -132,4 +133,48 @@ test "a tab that missed another's pearl keeps it, along with its own" {
   tab.click("Staghorn")
   tab.store(:local, key, old_staghorn)
   expect_pearls(tab, reef_pair.union(theirs))
+}
+
+const notice = "Your saved game couldn’t be read, so this is a new season."
+
+// The title has to say the same after a reload, since the damaged save is still there.
+fn open_damaged(text: Str, ending: Str) -> BrowserTab {
+  tab = open_blank_tab()
+  tab.store(:local, key, text)
+  tab.visit("/")
+  expect tab.texts(role(:alert)) == ["{notice} {ending}"]
+  tab.reload()
+  expect tab.texts(role(:alert)) == ["{notice} {ending}"]
+  tab.click("Get dressed")
+  tab
+}
+
+fn scandal_save() -> Text {
+  season = play([(Outfit { head: :fire_sponge }, :order_queue)], ball: :scandal)
+  json.encode(Save { has_begun: true, season, pearls: Set.of(every_pearl) })
+}
+
+test "a save with a visit that isn't allowed, or an unknown place, keeps its pearls" {
+  (was, now) = each(("fire_sponge", "tube_sponge"), ("bakery", "moon"))
+  tab = open_damaged(scandal_save().replace(was, now), "You still have 15 of 15 pearls.")
+  expect tab.is_visible("Tide 1 of 5") and tab.is_visible("The Reef Ball")
+  expect ["Bare head", "Bare back", "Bare claws"].all(it => tab.is_checked(it))
+  expect standing(tab) == ("15 of 15 pearls", 5)
+  tab.reload()
+  expect tab.count(css(".lost-save")) == 0 and standing(tab) == ("15 of 15 pearls", 5)
+}
+
+test "a pearl that's listed twice is kept once, and an unknown one is ignored" {
+  invited = `{"ball":"reef","prize":"invited"}`
+  text = `{"has_begun":true,"season":{"ball":"scandal","visits":[]},"pearls":[`
+    + "{invited},{invited},"
+    + `{"ball":"reef","prize":"gold"}]}`
+  expect standing(open_damaged(text, "You still have 1 of 15 pearls.")) == ("1 of 15 pearls", 1)
+}
+
+test "a refused season wins no pearl at its vote, and text that's cut short gives none" {
+  vote = Save { has_begun: true, season: rehearse(errand_visits(:reef), bare), arrivals_seen: 5 }
+  whole = scandal_save()
+  text = each(json.encode(vote).replace("bakery", "moon"), "{whole[..whole.size - 1]}")
+  expect standing(open_damaged(text, "No pearls could be recovered.")) == ("0 of 15 pearls", 1)
 }
