@@ -178,3 +178,60 @@ test "a refused season wins no pearl at its vote, and text that's cut short give
   text = each(json.encode(vote).replace("bakery", "moon"), "{whole[..whole.size - 1]}")
   expect standing(open_damaged(text, "No pearls could be recovered.")) == ("0 of 15 pearls", 1)
 }
+
+// A part of a save, and a value that's wrong there.
+const damages: List<(Text, Text)> = [
+  ("has_begun", `"yes"`),
+  ("season", "7"),
+  ("season.ball", `"moon"`),
+  ("season.visits", "[]"),
+  ("season.visits.0.deed", `"order_queue"`),
+  ("season.visits.2.outfit.head", `"staghorn"`),
+  ("season.ball_outfit.head", `"urchin"`),
+  ("place", "null"),
+  ("outfit", "[]"),
+  ("is_reading", "2"),
+  ("arrivals_seen", "-1"),
+  ("pearls.0", `{"ball":"moon","prize":"honor"}`),
+]
+
+test "whichever part of a save is damaged, the page has just the pearls that it lists" {
+  set_time_limit(120s)
+  at = each(0..damages.size)
+  (path, wrong) = damages[at]
+  var dice = random.new(u64(at))
+  drawn = every_pearl.filter(_ => dice.below(2) == 0)
+  season = rehearse(errand_visits(:reef), bare)
+  vote = Save { has_begun: true, season, arrivals_seen: 5, pearls: Set.of(drawn) }
+  var tree = json.parse(json.encode(vote)).tree()
+  expect tree.put_at(path.split('.').list(), json.parse(wrong).tree())
+
+  listed = Set.of(if path == "pearls.0" { drawn[1..] } else { drawn[..] })
+  tab = open_damaged(tree.json(), "You still have {listed.size} of 15 pearls.")
+  expect tab.is_visible("Tide 1 of 5") and tab.is_visible("The Reef Ball")
+  expect_pearls(tab, listed)
+}
+
+test "the notice counts the pearls from before the damage, and follows further damage" {
+  tab = open_saved(Save { pearls: reef_pair })
+  tab.store(:local, key, `{`)
+  tab.reload()
+  expect tab.texts(role(:alert)) == ["{notice} You still have 2 of 15 pearls."]
+  tab.store(:local, key, scandal_save().replace("bakery", "moon"))
+  expect tab.texts(role(:alert)) == ["{notice} You still have 15 of 15 pearls."]
+}
+
+test "a tab that missed the damage keeps its pearls as it saves over it" {
+  tab = open_tab("/")
+  tab.store(:local, key, scandal_save().replace("bakery", "moon"), is_heard: false)
+  tab.click("Get dressed")
+  expect_pearls(tab, Set.of(every_pearl))
+}
+
+test "a season that its own save doesn't open is refused, whatever pearls are kept elsewhere" {
+  tab = open_saved(Save { pearls: reef_pair })
+  season = rehearse(errand_visits(:scandal), bare)
+  tab.store(:local, key, json.encode(Save { has_begun: true, season, arrivals_seen: 5 }))
+  tab.reload()
+  expect tab.texts(role(:alert)) == ["{notice} You still have 2 of 15 pearls."]
+}
