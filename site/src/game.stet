@@ -14,6 +14,9 @@ const save_key = "mistaken-for-the-admiral"
 
 live saved = storage.slot(save_key, Progress(), on.outside_change: keep_pearls())
 
+// The slot reports no outside change for a text that it can't read.
+live other_tabs = storage.watch(save_key, on.outside_change: keep_listed_pearls())
+
 pub live is_save_unreadable = @saved.is_unreadable
 pub live has_begun = @saved.value.has_begun
 pub live season = @saved.value.season
@@ -45,15 +48,17 @@ fn change<E>(make_change: pure fn(edit Progress) fails E) fails E {
 
 task keep_pearls_on_opening { keep_pearls() }
 
-// A slot sets aside a text that it can't read or drops a field from, even in an old tab. That's the
-// only copy of any pearls that were saved before there was a strongbox.
 fn keep_pearls() {
-  var found = copy @saved.value.pearls
-  for name in ["{save_key}.unread", "{save_key}.replaced"] {
-    if Storage.get(:local, name) is some(text) { found.add_all(pearls_listed(text)) }
-  }
+  strongbox.keep(@saved.value.pearls)
+  keep_listed_pearls()
+}
 
-  strongbox.keep(found)
+// A save that's refused still lists its pearls. So does a text that a slot has set aside, even in
+// an old tab, because it couldn't read it or dropped a field from it.
+fn keep_listed_pearls() {
+  for key in [save_key, "{save_key}.unread", "{save_key}.replaced"] {
+    if Storage.get(:local, key) is some(text) { strongbox.keep(pearls_listed(text)) }
+  }
 }
 
 pub fn begin() { change(it => it.has_begun = true) }

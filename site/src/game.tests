@@ -3,7 +3,7 @@ import random
 import test_tabs { BrowserTab, css, open_blank_tab, open_tab }
 import ./playing {
   admiral_and_diva, dress, go_to, go_to_the_vote, open_game, open_season, pearls_opening,
-  play_five_visits, visit,
+  play_five_visits, standing, visit,
 }
 import ./rules/ball { hearts, rehearse }
 import ./rules/citizens { Neighbor }
@@ -18,7 +18,10 @@ import ./words/names { signed }
 with test_tabs
 
 const key = "mistaken-for-the-admiral"
-const notice = "Your saved game couldn’t be read, so this is a new season."
+
+const notice =
+  "Your saved game couldn’t be read, so this is a new season." + " No pearls could be recovered."
+
 const hatted = Outfit { head: :fire_sponge }
 
 test "a reload keeps the outfit, the place and the story that's being read" {
@@ -88,9 +91,9 @@ fn open_save(text: Str) -> BrowserTab {
 
 test "the title has no notice when there's no save, or one that can be read" {
   tab = if each(false, true) { open_save(json.encode(Save {})) } else { open_tab("/") }
-  expect tab.is_visible("Get dressed") and not tab.is_visible(notice)
+  expect tab.is_visible("Get dressed") and tab.count(css(".lost-save")) == 0
   tab.reload()
-  expect tab.is_visible("Get dressed") and not tab.is_visible(notice)
+  expect tab.is_visible("Get dressed") and tab.count(css(".lost-save")) == 0
 }
 
 test "the title says that a save couldn't be read, until the player gets dressed" {
@@ -102,9 +105,9 @@ test "the title says that a save couldn't be read, until the player gets dressed
   expect tab.is_visible(notice)
 
   tab.click("Get dressed")
-  expect not tab.is_visible(notice)
+  expect tab.count(css(".lost-save")) == 0
   tab.reload()
-  expect tab.is_visible("Tide 1 of 5") and not tab.is_visible(notice)
+  expect tab.is_visible("Tide 1 of 5") and tab.count(css(".lost-save")) == 0
 }
 
 test "Get dressed under the notice doesn't erase a season that another tab has begun" {
@@ -161,10 +164,21 @@ test "a save from before there were seasons has its pearls if it's at the vote, 
   expect saved_pearls(tab) == reef_pair
 }
 
+test "the pearls of an old tab's vote are kept once this tab has shown them" {
+  tab = open_game()
+  tab.store(:local, key, old_vote)
+  expect tab.is_visible("You have 2 of 15 pearls.")
+  tab.store(:local, key, old_third_tide)
+  expect standing(tab) == ("2 of 15 pearls", 2)
+}
+
 test "a save that's playing a season that isn't open can't be read" {
-  won = each(Set<Pearl>(), reef_pair)
+  (won, told) = each(
+    (Set<Pearl>(), notice),
+    (reef_pair, notice.replace("No pearls could be recovered", "You still have 2 of 15 pearls")),
+  )
   expect open_save(json.encode(Save { has_begun: true, season: Season(:treasury), pearls: won }))
-    .is_visible(notice)
+    .is_visible(told)
 }
 
 // Saves a game as another tab would, before this one has had time to hear of it.

@@ -235,3 +235,11 @@ test "a season that its own save doesn't open is refused, whatever pearls are ke
   tab.reload()
   expect tab.texts(role(:alert)) == ["{notice} You still have 2 of 15 pearls."]
 }
+
+test "an unknown pearl in the strongbox doesn't take the others with it" {
+  tab = open_blank_tab()
+  damaged = json.encode(Save { pearls: Set.of(every_pearl[..3]) }).replace("honor", "gold")
+  tab.store(:local, "{key}-pearls", damaged)
+  tab.visit("/")
+  expect_pearls(tab, reef_pair)
+}

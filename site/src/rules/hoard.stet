@@ -1,6 +1,7 @@
 // The pearls by themselves, apart from any season.
 import json { Json }
-import ./pearls { Pearl }
+import ./calendar { Ball }
+import ./pearls { Pearl, Prize }
 
 must not panic
 
@@ -16,6 +17,11 @@ pub Hoard is Json
 
 pub fn Hoard.new() -> Hoard { Hoard {} }
 
+// One bad entry doesn't cost a hoard its other pearls.
+pub fn read_hoard(text: Str) -> Hoard? {
+  json.try_decode<Hoard>(text) else Hoard { pearls: pearls_listed(text) }
+}
+
 pub fn Hoard.add(edit self, found: Set<Pearl>) {
   claim every pearl: Pearl {
     @pearls.has(pearl) == ((old @pearls).has(pearl) or found.has(pearl))
@@ -24,5 +30,25 @@ pub fn Hoard.add(edit self, found: Set<Pearl>) {
   @pearls.add_all(found)
 }
 
-// The pearls that a save's text lists.
-pub fn pearls_listed(text: Str) -> Set<Pearl> { json.try_decode<Hoard>(text)?.pearls else Set() }
+// The real pearls that a save's text lists, however wrong the rest of it is. Text that isn't
+// well-formed JSON lists none.
+pub fn pearls_listed(text: Str) -> Set<Pearl> {
+  any_json = json.Options { allow_duplicates: true, keep_deeper_raw: true }
+  save = json.parse_with(text, any_json) catch _ { return Set() }
+  var found = Set<Pearl>()
+  for member in save.root().as_object() else json.no_members {
+    if member.name != "pearls" { continue }
+    for item in member.value.as_list() else json.no_items {
+      if read_pearl(item) is some(pearl) { found.add(pearl) }
+    }
+  }
+
+  found
+}
+
+fn read_pearl(item: json.Node) -> Pearl? {
+  Pearl {
+    ball: try Ball.from_name(try item.at("ball").as_text()),
+    prize: try Prize.from_name(try item.at("prize").as_text()),
+  }
+}

@@ -5,6 +5,7 @@ import ../parts/how_to_play { Basics }
 import ../parts/stage { Room }
 import ../rules/deeds { Place }
 import ../rules/wardrobe { Outfit }
+import ../words/names { pearl_total }
 
 const parade: List<(Place, Outfit)> = [
   (:bakery, Outfit { head: :fire_sponge, back: :violet_frill, claws: :vent_stones }),
@@ -31,7 +32,12 @@ pub view Title() {
     </p>
     if game.is_save_unreadable {
       <p class="paper lost-save" role="alert">
-        "Your saved game couldn’t be read, so this is a new season."
+        "Your saved game couldn’t be read, so this is a new season. "
+        if game.pearls.is_empty() {
+          "No pearls could be recovered."
+        } else {
+          "You still have {pearl_total(game.pearls)}."
+        }
       </p>
     }
     <div class="poster"><Room place={parade[@shown].0} outfit={parade[@shown].1}/></div>
