@@ -57,7 +57,8 @@ class Browser:
 
         names = [os.environ.get("CHROME_PATH", ""), "chromium", "chromium-browser", "google-chrome"]
         program = next(filter(None, map(shutil.which, names)))
-        flags = ["--headless", "--remote-debugging-pipe", f"--user-data-dir={self.profile.name}"]
+        flags = ["--headless", "--hide-scrollbars", "--remote-debugging-pipe"]
+        flags.append(f"--user-data-dir={self.profile.name}")
         if os.geteuid() == 0:
             flags.append("--no-sandbox")  # It won't start as root otherwise.
         self.process = subprocess.Popen(
@@ -111,6 +112,15 @@ class Browser:
         if save is not None:
             self.run("save => localStorage.setItem('mistaken-for-the-admiral', save)", save)
         self.load()
+
+    def resize(self, width, height):
+        self.send(
+            "Emulation.setDeviceMetricsOverride",
+            width=width,
+            height=height,
+            deviceScaleFactor=1,
+            mobile=False,
+        )
 
     def press(self, *labels):
         """Presses each control in turn, by its whole label, or a tab by its place's name."""

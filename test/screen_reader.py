@@ -62,6 +62,7 @@ def check_screen(browser, screen):
 def check_every_screen(browser):
     figures = sum(check_screen(browser, screen) for screen in plays.first_errand(browser))
     for seed in range(5):
+        browser.resize(390 if seed % 2 else 1280, 800)
         for screen in plays.drawn_season(browser, seed):
             figures += check_screen(browser, f"{screen}, with seed {seed}")
 

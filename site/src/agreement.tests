@@ -261,6 +261,8 @@ fn check_arrival(tab: BrowserTab, season: Season, celebrity: Identity, outfit: O
   believers = Neighbor.all.filter(it => not deeds_of(season, celebrity, it).is_empty())
   expect tab.texts(css(".feeling text"))
     == believers.map(it => "{signed(hearts(season, celebrity, it))} ♥")
+  expect tab.texts(css("[aria-label=\"Hearts for {celebrity.label}\"] li"))
+    == believers.map(it => "{it.label} {signed(hearts(season, celebrity, it))}")
   expect tab.count(css(".stamp")) == Neighbor.all.count(it => it.recognize(outfit) == celebrity)
 }
 
@@ -309,7 +311,7 @@ fn check_spoken_ballots(tab: BrowserTab) {
   ballots = "[aria-label=Ballots] li:not([role=img] *, [aria-hidden=true], [aria-hidden=true] *)"
   expect tab.texts(css(ballots)).map(it => "{it} ♥")
     == List.filled_by(6, i => "{names[i]} {words[i]} {scores[i]}")
-  expect tab.count(css("{ballots} [aria-label=hearts]")) == 6
+  expect tab.count(css("{ballots} [role=img][aria-label*=heart]")) == 6
 }
 
 fn ballot(is_aye: Bool) -> Text {

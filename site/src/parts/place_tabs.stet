@@ -28,7 +28,8 @@ pub view PlaceTabs(tide: Tide) {
         </span>
       </span>
       if votes_for_you(game.season, place.host) {
-        <Icon name={icons.check} class="vote" role="img" aria-label="would vote for you"/>
+        <Icon name={icons.check} class="vote"/>
+        <span class="sr-only">" would vote for you"</span>
       }
       if place == game.ball.calls_at(tide) {
         caller = game.ball.caller(tide)

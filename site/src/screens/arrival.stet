@@ -31,6 +31,7 @@ pub view Arrival(celebrity: Identity, outfit: Outfit) {
         <g transform="translate(450 318)"><Original celebrity={celebrity} owed={@owed}/></g>
         <g transform="translate(450 396) scale(0.42)"><Crab outfit={outfit}/></g>
       </Ballroom>
+      <SpokenFeelings celebrity={celebrity}/>
     </div>
     <article class="sidebar paper story">
       <p class="eyebrow">"Arrival {Int(celebrity) + 1} of {celebrities.size}"</p>
@@ -96,12 +97,28 @@ view Reaction(neighbor: Neighbor, celebrity: Identity, outfit: Outfit) {
 
   if neighbor.recognize(outfit) == celebrity {
     <Thought of={celebrity} lean={0} stamp="TWO?!"/>
-  } else if not deeds_of(game.season, celebrity, neighbor).is_empty() {
-    <g class="popping feeling" class.cross={@felt < 0}>
+  } else if has_feelings(neighbor, celebrity) {
+    <g class="popping feeling" class.cross={@felt < 0} aria-hidden="true">
       <path d="M-36 -4 H36 Q56 -4 56 16 V50 Q56 70 36 70 H16 L0 98 L-16 70 H-36 Q-56 70 -56 50 V16 Q-56 -4 -36 -4Z"/>
       <text y="46">"{signed(@felt)} ♥"</text>
     </g>
   }
+}
+
+// A screen reader is given the picture as one image, and so misses the hearts in it.
+view SpokenFeelings(celebrity: Identity) {
+  live believers = Neighbor.all.filter(it => has_feelings(it, celebrity))
+
+  if @believers.is_empty() { return }
+  <ul class="sr-only" aria-label="Hearts for {celebrity.label}">
+    for neighbor in @believers {
+      <li>"{neighbor.label} " <Hearts count={hearts(game.season, celebrity, neighbor)}/></li>
+    }
+  </ul>
+}
+
+fn has_feelings(neighbor: Neighbor, celebrity: Identity) -> Bool {
+  not deeds_of(game.season, celebrity, neighbor).is_empty()
 }
 
 view Realization(memory: Memory) {

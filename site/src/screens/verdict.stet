@@ -121,7 +121,9 @@ view Ballot(neighbor: Neighbor) {
     <path d="M0 60 V112"/>
     <rect x="-58" y="-6" width="116" height="88" rx="12"/>
     <text class="word" y="38">{aye_or_nay(@is_aye)}</text>
-    <text class="score" y="68">"{signed(hearts(game.season, :you, neighbor))} ♥"</text>
+    <text class="score" y="68" aria-hidden="true">
+      "{signed(hearts(game.season, :you, neighbor))} ♥"
+    </text>
   </g>
 }
 
