@@ -122,6 +122,10 @@ class Browser:
             mobile=False,
         )
 
+    def set_text_size(self, pixels):
+        """Changes the browser's own setting, which a media query's rem follows too."""
+        self.send("Page.setFontSizes", fontSizes={"standard": pixels})
+
     def press(self, *labels):
         """Presses each control in turn, by its whole label, or a tab by its place's name."""
         for label in labels:
