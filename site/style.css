@@ -58,7 +58,7 @@ h1, h2, h3 { font-family: var(--font-heading); font-weight: 700; letter-spacing:
 
 .remarks {
   display: grid;
-  grid-template-columns: repeat(auto-fill, minmax(18rem, 1fr));
+  grid-template-columns: repeat(auto-fill, minmax(min(18rem, 100%), 1fr));
   gap: 0.6rem;
   margin: 0;
   padding: 0;
@@ -83,6 +83,7 @@ dialog.notes {
 }
 
 dialog.notes h2 { font-size: 1.6rem; }
+dialog.notes select { white-space: normal; line-height: 1.2; }
 dialog.notes .buttons { margin-top: 1rem; }
 
 .pearls { display: flex; flex-wrap: wrap; gap: 0.3rem 0.7rem; margin: 0; padding: 0; list-style: none; }
@@ -102,8 +103,9 @@ dialog.notes .buttons { margin-top: 1rem; }
 /* On a narrow screen, the stage stays in view while the crab is dressed, and so does the way on.
    The scroll padding keeps the control that has the focus out from under them. */
 @media (max-width: 60rem) {
-  html:has(.onward) { scroll-padding-bottom: 5.5rem; }
-  .reef { max-width: 44rem; padding: 0 0.6rem 5.5rem; }
+  :root { --room-for-bar: 5.5rem; }
+  html:has(.onward) { scroll-padding-bottom: var(--room-for-bar); }
+  .reef { max-width: 44rem; padding: 0 0.6rem var(--room-for-bar); }
   .workbench { display: flex; flex-direction: column; align-items: stretch; }
 
   .onward {
@@ -130,6 +132,13 @@ dialog.notes .buttons { margin-top: 1rem; }
     padding: 0.3rem 0.6rem;
     background: var(--deep);
   }
+}
+
+/* A rem grows with the browser's text, so with large text a phone is narrower than this. */
+@media (width < 20rem) {
+  :root:has(.entrance) { --room-for-bar: 7.5rem; }
+  .charts { grid-template-columns: 1fr; gap: 0.75rem; }
+  dialog.notes { padding: 0.9rem; }
 }
 
 /* Drawings */

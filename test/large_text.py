@@ -31,6 +31,16 @@ MEASURE = r"""() => {
     }
   }
 
+  for (const select of screen.querySelectorAll("select")) {
+    const style = getComputedStyle(select), pen = new OffscreenCanvas(1, 1).getContext("2d")
+    const room = select.clientWidth - parseFloat(style.paddingLeft) - parseFloat(style.paddingRight)
+    pen.font = style.font
+    for (const { text } of select.options) {
+      const lines = style.textWrapMode == "wrap" ? text.split(" ") : [text]
+      if (lines.some(it => pen.measureText(it).width > room)) faults.push(`“${text}” is cut off`)
+    }
+  }
+
   const texts = document.createTreeWalker(screen, NodeFilter.SHOW_TEXT)
   for (let text; (text = texts.nextNode()); ) {
     const owner = text.parentElement, around = []

@@ -17,7 +17,7 @@ p { margin: 0; font-size: 0.82rem; line-height: 1.3; }
 .originals {
   --portrait: 2rem;
   display: grid;
-  grid-template-columns: repeat(auto-fit, minmax(8rem, 1fr));
+  grid-template-columns: repeat(auto-fit, minmax(min(8rem, 100%), 1fr));
   gap: 0.5rem;
   margin: 0;
   padding: 0;

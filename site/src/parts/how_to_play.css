@@ -1,6 +1,6 @@
 .basics {
   display: grid;
-  grid-template-columns: repeat(auto-fit, minmax(12rem, 1fr));
+  grid-template-columns: repeat(auto-fit, minmax(min(12rem, 100%), 1fr));
   gap: 0.75rem 1.75rem;
   width: 100%;
   margin: 0.3rem 0 0;

@@ -24,3 +24,7 @@ button {
   box-shadow: inset 0 0 0 2px var(--ink);
   font-weight: 700;
 }
+
+@media (width < 20rem) {
+  li { flex-direction: column; align-items: stretch; }
+}

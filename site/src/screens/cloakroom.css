@@ -40,3 +40,10 @@ h3 {
   h3 { gap: 0.3rem; font-size: 0.95rem; }
   h3 :global(.portrait) { display: none; }
 }
+
+@media (width < 20rem) {
+  .voters { grid-template-columns: 1fr; }
+  .entrance { flex-direction: column; align-items: stretch; gap: 0.4rem; }
+  .entrance p { line-height: 1.3; }
+  .entrance b { display: inline; }
+}
