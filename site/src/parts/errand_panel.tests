@@ -34,3 +34,15 @@ test "the cloakroom shows how the originals and the errand would end in this out
   expect tab.texts(css(".judgment")) == ["Errand done"]
   expect tab.has_text(css(".entrance [role=status]"), "Errand done")
 }
+
+test "three owed pieces are listed with a comma, and two with just an and" {
+  tab = open_game()
+  spend_tide(tab, "Bakery", ["Violet frill"], "Promise to model her icing")
+  spend_tide(tab, "Tavern", ["Violet frill"], "Promise to conduct her wedding")
+  duchess = css(".originals li:nth-child(2) .owes")
+  expect tab.texts(duchess) == ["Owes the tube sponge and the sugar kelp"]
+  expect tab.texts(css(".originals li:nth-child(3) .owes")) == ["Owes the tube sponge"]
+
+  spend_tide(tab, "Clinic", ["Violet frill"], "Promise to lead the keep-fit")
+  expect tab.texts(duchess) == ["Owes the tube sponge, the sugar kelp and the pom-poms"]
+}
