@@ -105,7 +105,7 @@ fn check_originals(tab: BrowserTab, season: Season) {
   expect tab.texts(css(".errand h3")) == ["Errand: {brief(season.ball).task}"]
   expect tab.texts(css(".originals li")) == celebrities.map(it => {
     owed = pieces_owed(season, it).map(piece => "the {piece.label.lower_ascii()}")
-    debts = if owed.is_empty() { "" } else { " Owes {owed.join(" and ")}" }
+    debts = if owed.is_empty() { "" } else { " Owes {listed(owed)}" }
     "{caption(it)} {signed(reputation(season, it))} {fate_name(fate(season, it))}{debts}"
   })
 }
