@@ -2,13 +2,13 @@
 // it here, and change it only through these functions.
 import storage
 import widgets/dialog
-import ./strongbox
 import ./rules/calendar { Ball, Tide }
 import ./rules/citizens { celebrities }
 import ./rules/deeds { Deed, Place }
 import ./rules/hoard { pearls_listed }
 import ./rules/progress { Progress }
 import ./rules/wardrobe { Piece, Slot }
+import ./strongbox
 
 const save_key = "mistaken-for-the-admiral"
 

@@ -17,7 +17,8 @@ pub Hoard is Json
 
 pub fn Hoard.new() -> Hoard { Hoard {} }
 
-// One bad entry doesn't cost a hoard its other pearls.
+// One bad entry doesn't cost a hoard its other pearls. Decoding it first keeps Hoard among the
+// saved types that `stet check` compares.
 pub fn read_hoard(text: Str) -> Hoard? {
   json.try_decode<Hoard>(text) else Hoard { pearls: pearls_listed(text) }
 }
