@@ -107,3 +107,14 @@ pub fn go_to_the_vote(tab: BrowserTab) {
   for _ in 0..4 { tab.click("Next arrival") }
   tab.click("On to the vote")
 }
+
+// Plays up to the cloakroom, with a promise that Otto credits to the Admiral.
+pub fn promise_and_do_chores(tab: BrowserTab) {
+  pay_visits(tab, [
+    ["Promise to escort the mail", "Fire sponge"],
+    ["Sweep up the crumbs"],
+    ["Rinse the brushes"],
+    ["Turn the pages"],
+    ["Roll the bandages"],
+  ])
+}

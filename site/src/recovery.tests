@@ -2,7 +2,7 @@
 import json
 import random
 import test_tabs { BrowserTab, css, open_blank_tab, open_tab, role }
-import ./playing { go_to_the_vote, open_saved, open_season, standing }
+import ./playing { dress, go_to_the_vote, open_game, open_saved, open_season, pay_visits, standing }
 import ./rules/ball { rehearse }
 import ./rules/calendar { Ball }
 import ./rules/pearls { Pearl, is_open, pearls_earned }
@@ -242,4 +242,49 @@ test "an unknown pearl in the strongbox doesn't take the others with it" {
   tab.store(:local, "{key}-pearls", damaged)
   tab.visit("/")
   expect_pearls(tab, reef_pair)
+}
+
+// Wins Invited and Errand in a new game, and goes on to the Scandal Ball.
+fn open_with_two_pearls_won() -> BrowserTab {
+  tab = open_game()
+  pay_visits(tab, [
+    ["Climb the wedding cake"],
+    ["Wash the glasses", "Kelp cloak"],
+    ["Break up a brawl", "Fire sponge", "Vent stones"],
+    ["Declare him a genius", "Sugar kelp", "Violet frill"],
+    ["Get stuck in the tuba", "Tube sponge"],
+  ])
+  dress(tab, [])
+  go_to_the_vote(tab)
+  tab.click("Next season")
+  tab.click("New season")
+  tab
+}
+
+test "the game and the strongbox are saved as exactly these texts" {
+  tab = open_with_two_pearls_won()
+  pearls = `"pearls":[{"ball":"reef","prize":"invited"},{"ball":"reef","prize":"errand"}]}`
+  game = `{"has_begun":true,"season":{"ball":"scandal","visits":[]},"place":"bakery",`
+    + `"outfit":{},"is_reading":false,"arrivals_seen":0,`
+  expect tab.stored(:local, key) == game + pearls
+  expect tab.stored(:local, "{key}-pearls") == `{` + pearls
+}
+
+test "a garbled strongbox is filled again from the game, with no notice" {
+  tab = open_with_two_pearls_won()
+  tab.store(:local, "{key}-pearls", `{`, is_heard: each(false, true))
+  tab.reload()
+  expect tab.count(role(:alert)) == 0 and tab.is_visible("The Scandal Ball")
+  expect standing(tab) == ("2 of 15 pearls", 2)
+
+  tab.store(:local, key, `{"has_begun":true,"season":{"visits":[]}}`, is_heard: false)
+  tab.reload()
+  expect standing(tab) == ("2 of 15 pearls", 2)
+}
+
+test "no pearl is recovered if the game and the strongbox are both garbled" {
+  tab = open_blank_tab()
+  for garbled in [key, "{key}-pearls"] { tab.store(:local, garbled, `{`) }
+  tab.visit("/")
+  expect tab.texts(role(:alert)) == ["{notice} No pearls could be recovered."]
 }

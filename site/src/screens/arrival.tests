@@ -1,5 +1,7 @@
 import test_tabs { css }
-import ../playing { do_four_chores, dress, open_game, pay_visits, play_five_visits, spend_tide }
+import ../playing {
+  do_four_chores, dress, open_game, pay_visits, play_five_visits, promise_and_do_chores, spend_tide,
+}
 
 with test_tabs
 
@@ -48,6 +50,23 @@ test "those who see two Admirals take his promise off him" {
   tab.click("Make your entrance")
   expect tab.count(css(".stamp")) == 4 and tab.count(css(".owed")) == 0
   expect tab.texts(css(".about")) == ["Otto moves it to you +2", "Maureen moves it to you +2"]
+}
+
+test "all who see two are stamped, but only one who had credited the original speaks" {
+  tab = open_game()
+  promise_and_do_chores(tab)
+  dress(tab, ["Fire sponge"])
+  tab.click("Make your entrance")
+  expect tab.is_visible("Arrival 1 of 5")
+  expect tab.texts(css(".stamp")) == ["TWO?!", "TWO?!", "TWO?!"]
+  expect tab.texts(css(".stage > :has(.stamp) .name-tag")) == ["Polly", "Otto", "Pablo"]
+  expect tab.texts(css(".said"))
+    == ["“Two of them? Then it was that crab who promised to escort the mail!”"]
+  expect tab.texts(css(".about")) == ["Otto moves it to you −2"]
+
+  tab.click("Next arrival")
+  expect tab.texts(css("h2")) == ["Enter the Duchess"] and tab.count(css(".stamp, .remark")) == 0
+  expect tab.texts(css(".outlook")) == ["Only “Good evening.”"]
 }
 
 test "turning back in the middle of the arrivals starts them again" {

@@ -1,5 +1,7 @@
 import test_tabs { css }
-import ../playing { do_four_chores, dress, open_game, play_five_visits, spend_tide }
+import ../playing {
+  do_four_chores, dress, open_game, play_five_visits, promise_and_do_chores, spend_tide,
+}
 
 with test_tabs
 
@@ -50,7 +52,10 @@ test "a neighbor's figures count a broken promise against the crab, and add up t
 
 test "the charts are shown a sense at a time" {
   tab = open_game()
-  play_five_visits(tab)
+  promise_and_do_chores(tab)
+  expect tab.texts(css("figcaption")) == ["Polly goes by color", "Pablo goes by color"]
+  tab.click("Outline")
+  expect tab.texts(css("figcaption")) == ["Otto goes by outline", "Shelley goes by outline"]
   tab.click("Smell")
   expect tab.texts(css("figcaption")) == ["Maureen goes by smell", "Finn goes by smell"]
 }

@@ -46,3 +46,26 @@ test "a neighbor who finds the crab out again doesn't list what had already move
   visit(tab, "Bakery", ["Tube sponge"], "Bless the sourdough")
   expect tab.texts(css("[aria-label=Polly] li")) == ["You blessed the sourdough. +2"]
 }
+
+test "a neighbor who sees a piece slip and then the original names the piece" {
+  tab = open_game()
+  visit(tab, "Bakery", ["Tube sponge", "Staghorn"], "Bless the sourdough")
+  expect tab.texts(css(".twist")) == [
+    "Off with the tube sponge! You scramble back into costume.",
+    "Just then, the Admiral walks in. The real one.",
+  ]
+  expect tab.texts(css(".thought .stamp")) == ["IT’S A CRAB!", "IT’S A CRAB!"]
+  expect tab.texts(css("[aria-label=Otto] h3"))
+    == ["Otto saw the Admiral come apart. It was you all along!"]
+
+  tab.click("Gossip")
+  expect tab.texts(css("tbody tr:nth-child(2) td"))[2..]
+    == ["Otto", "The Admiral", "You, since the tube sponge slipped on tide 1", "−1"]
+}
+
+test "the story of a promise names the piece that's owed" {
+  tab = open_game()
+  visit(tab, "Post Office", ["Fire sponge"], "Promise to escort the mail")
+  expect tab.texts(css(".keepsake"))
+    == ["Whoever is held to this promise has to wear the staghorn at the ball."]
+}
