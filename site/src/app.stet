@@ -4,17 +4,17 @@ import widgets/tooltips
 import ./game
 import ./parts/top_bar { TopBar }
 import ./rules/progress { Progress }
+import ./saving
 import ./screens/arrival { Arrival }
 import ./screens/cloakroom { Cloakroom }
 import ./screens/dressing { Dressing }
 import ./screens/outcome { Outcome }
 import ./screens/title { Title }
 import ./screens/verdict { Verdict }
-import ./strongbox
 
 // No handler, however it's added, can save the game without checking that its tab is up to date.
 // The strongbox needs no such check, since it can only add pearls.
-claim never uses Storage.set except [game.change, strongbox.keep]
+claim never uses Storage.set except [game.change, saving.add_to_strongbox]
 
 // Nor can one start over unless the player has agreed to it.
 claim before game.start_over(_) { dialog.confirm returned true }

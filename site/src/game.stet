@@ -1,64 +1,42 @@
 // The game in progress, which is saved in the browser and is the same in every tab. The views read
 // it here, and change it only through these functions.
-import storage
 import widgets/dialog
 import ./rules/calendar { Ball, Tide }
 import ./rules/citizens { celebrities }
 import ./rules/deeds { Deed, Place }
-import ./rules/hoard { pearls_listed }
 import ./rules/progress { Progress }
 import ./rules/wardrobe { Piece, Slot }
-import ./strongbox
+import ./saving
 
-const save_key = "mistaken-for-the-admiral"
+live saved = saving.progress.value
 
-live saved = storage.slot(save_key, Progress(), on.outside_change: keep_pearls())
-
-// The slot reports no outside change for a text that it can't read.
-live other_tabs = storage.watch(save_key, on.outside_change: keep_listed_pearls())
-
-pub live is_save_unreadable = @saved.is_unreadable
-pub live has_begun = @saved.value.has_begun
-pub live season = @saved.value.season
+pub live is_save_unreadable = saving.progress.is_unreadable
+pub live has_begun = @saved.has_begun
+pub live season = @saved.season
 pub live ball = @season.ball
-pub live pearls = @saved.value.pearls.union(strongbox.pearls)
-pub live place = @saved.value.place
-pub live outfit = @season.wearable(@saved.value.outfit)
+pub live pearls = @saved.pearls.union(saving.strongbox_pearls)
+pub live place = @saved.place
+pub live outfit = @season.wearable(@saved.outfit)
 
 // The visit whose story is being told.
-pub live latest_visit = if @saved.value.is_reading { @season.visits.last() } else { none }
+pub live latest_visit = if @saved.is_reading { @season.visits.last() } else { none }
 
 // The tide that's on the screen, or none at the ball.
 pub live current_tide = if @latest_visit is some(visit) { some(visit.tide) } else { @season.tide() }
 
 // The original who is making an entrance, until they've all been seen.
-pub live arriving = celebrities.get(@saved.value.arrivals_seen)
+pub live arriving = celebrities.get(@saved.arrivals_seen)
 
 // A tab can miss another's saves, as when it's frozen. What the player chose there was meant for a
 // game that has gone, so all that it does is bring the tab up to date.
 fn change<E>(make_change: pure fn(edit Progress) fails E) fails E {
-  (shown, kept) = (@saved.value, strongbox.pearls)
-  @saved.change(it => if it == shown {
-    it = it.with_pearls(kept)
+  (shown, kept) = (@saved, saving.strongbox_pearls)
+  saving.progress.change(it => if it == shown {
+    it.restore_pearls(kept)
     make_change(edit it)
   })
 
-  keep_pearls()
-}
-
-task keep_pearls_on_opening { keep_pearls() }
-
-fn keep_pearls() {
-  strongbox.keep(@saved.value.pearls)
-  keep_listed_pearls()
-}
-
-// A save that's refused still lists its pearls. So does a text that a slot has set aside, even in
-// an old tab, because it couldn't read it or dropped a field from it.
-fn keep_listed_pearls() {
-  for key in [save_key, "{save_key}.unread", "{save_key}.replaced"] {
-    if Storage.get(:local, key) is some(text) { strongbox.keep(pearls_listed(text)) }
-  }
+  saving.fill_strongbox()
 }
 
 pub fn begin() { change(it => it.has_begun = true) }
@@ -99,4 +77,5 @@ pub fn ask_to_start(chosen: Ball) -> ignorable Bool {
   is_agreed
 }
 
+// This is a function of its own so that app.stet can claim that it's called only after a yes.
 fn start_over(chosen: Ball) { change(it => it.start(chosen)) }

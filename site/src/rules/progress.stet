@@ -26,7 +26,8 @@ pub type Progress {
     if is_won_at(@season, @arrivals_seen, pearl) { @pearls.has(pearl) }
   }
   // No move loses a pearl, and none wins one except by reaching a vote that earns it.
-  claim every method {
+  // Restoring is left out because it adds pearls that were won earlier. It has claims of its own.
+  claim every method except [restore_pearls] {
     every pearl: Pearl {
       @pearls.has(pearl) == ((old @pearls).has(pearl) or is_won_at(@season, @arrivals_seen, pearl))
     }
@@ -127,15 +128,15 @@ pub fn Progress.start(edit self, ball: Ball) {
   self = Progress { has_begun: true, season: Season(ball), pearls: @pearls }
 }
 
-// The same game, with any pearls that it had lost and that were kept elsewhere.
-pub fn Progress.with_pearls(take self, kept: Set<Pearl>) -> Progress {
+// Gives the game back any pearls that it had lost, and that the strongbox kept.
+pub fn Progress.restore_pearls(edit self, kept: Set<Pearl>) {
   claim every pearl: Pearl {
-    result.pearls.has(pearl) == ((old @pearls).has(pearl) or kept.has(pearl))
+    @pearls.has(pearl) == ((old @pearls).has(pearl) or kept.has(pearl))
   }
 
-  claim result == Progress { ..old self, pearls: result.pearls }
+  claim self == Progress { ..old self, pearls: @pearls }
 
-  Progress { ..self, pearls: @pearls.union(kept) }
+  @pearls.add_all(kept)
 }
 
 // What a save says, which may break the rules. One from before there were pearls lists none.

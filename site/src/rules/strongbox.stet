@@ -1,11 +1,11 @@
-// The pearls by themselves, apart from any season.
+// The pearls by themselves, apart from any season. saving.stet says when they're put in.
 import json { Json }
 import ./calendar { Ball }
 import ./pearls { Pearl, Prize }
 
 must not panic
 
-pub type Hoard { pub readonly pearls: Set<Pearl> = Set() }
+pub type Strongbox { pub readonly pearls: Set<Pearl> = Set() }
   // Nothing takes a pearl out.
   claim every method {
     every pearl: Pearl {
@@ -13,17 +13,17 @@ pub type Hoard { pub readonly pearls: Set<Pearl> = Set() }
     }
   }
 
-pub Hoard is Json
+pub Strongbox is Json
 
-pub fn Hoard.new() -> Hoard { Hoard {} }
+pub fn Strongbox.new() -> Strongbox { Strongbox {} }
 
-// One bad entry doesn't cost a hoard its other pearls. Decoding it first keeps Hoard among the
-// saved types that `stet check` compares.
-pub fn read_hoard(text: Str) -> Hoard? {
-  json.try_decode<Hoard>(text) else Hoard { pearls: pearls_listed(text) }
+// One bad entry doesn't cost a strongbox its other pearls. Decoding it first keeps Strongbox among
+// the saved types that `stet check` compares.
+pub fn read_strongbox(text: Str) -> Strongbox? {
+  json.try_decode<Strongbox>(text) else Strongbox { pearls: pearls_listed(text) }
 }
 
-pub fn Hoard.add(edit self, found: Set<Pearl>) {
+pub fn Strongbox.add(edit self, found: Set<Pearl>) {
   claim every pearl: Pearl {
     @pearls.has(pearl) == ((old @pearls).has(pearl) or found.has(pearl))
   }
