@@ -2,7 +2,7 @@
 // plays drawn seasons on the page, and compares each screen with what the tests' own build of the
 // rules says.
 import test_tabs { BrowserTab, css }
-import ./playing { dress, go_to, open_season, pearls_opening }
+import ./playing { dress, go_to }
 import ./rules/ball {
   deeds_of, ending, hearts, is_broken_promise, reputation, votes, votes_for_you, worth,
 }
@@ -20,6 +20,7 @@ import ./rules/season { Season }
 import ./rules/visits { Visit }
 import ./rules/wardrobe { Outfit, Piece }
 import ./rules/warnings { warnings }
+import ./saves { open_season, pearls_opening }
 import ./words/briefs { brief }
 import ./words/endings { afterlife, fate_name, headline }
 import ./words/names { capitalized, caption, listed, seeming, signed }

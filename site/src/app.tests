@@ -1,9 +1,8 @@
 import test_tabs { BrowserTab, css, open_tab }
-import ./playing {
-  admiral_and_diva, dress, go_to_the_vote, open_game, open_saved, play_five_visits, visit,
-}
+import ./playing { admiral_and_diva, dress, go_to_the_vote, open_game, play_five_visits, visit }
 import ./rules/plays { errand_visits, every_pearl }
 import ./rules/progress { Save }
+import ./saves { open_saved }
 
 with test_tabs
 

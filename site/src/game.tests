@@ -1,9 +1,8 @@
 import json
 import random
-import test_tabs { BrowserTab, css, open_blank_tab, open_tab }
+import test_tabs { BrowserTab, css, open_tab }
 import ./playing {
-  admiral_and_diva, dress, go_to, go_to_the_vote, open_game, open_season, pearls_opening,
-  play_five_visits, standing, visit,
+  admiral_and_diva, dress, go_to, go_to_the_vote, open_game, play_five_visits, standing, visit,
 }
 import ./rules/ball { hearts, rehearse }
 import ./rules/citizens { Neighbor }
@@ -13,14 +12,13 @@ import ./rules/plays { bare, errand_visits, five_chores, perfect_moves, play, re
 import ./rules/progress { Save }
 import ./rules/season { Season }
 import ./rules/wardrobe { Outfit }
+import ./saves {
+  game_key, notice, open_saved, open_season, open_text, pearls_opening, save_unheard, saved_game,
+  saved_text,
+}
 import ./words/names { signed }
 
 with test_tabs
-
-const key = "mistaken-for-the-admiral"
-
-const notice =
-  "Your saved game couldn’t be read, so this is a new season." + " No pearls could be recovered."
 
 const hatted = Outfit { head: :fire_sponge }
 
@@ -58,8 +56,8 @@ test "two tabs play one game" {
 test "a saved game that breaks the rules is replaced by a new one" {
   tab = open_game()
   visit(tab, "Bakery", [], "Sweep up the crumbs")
-  honest = tab.stored(:local, key) else panic("nothing was saved")
-  tab.store(:local, key, honest.replace("sweep_crumbs", "order_queue"))
+  honest = saved_text(tab)
+  tab.store(:local, game_key, honest.replace("sweep_crumbs", "order_queue"))
   tab.reload()
   tab.click("Get dressed")
   expect tab.is_disabled("Turn back")
@@ -68,29 +66,22 @@ test "a saved game that breaks the rules is replaced by a new one" {
 test "a save is refused for a piece in the wrong slot, a piece never owned, or an early ball" {
   tab = open_game()
   visit(tab, "Bakery", ["Fire sponge"], "Sweep up the crumbs")
-  honest = tab.stored(:local, key) else panic("nothing was saved")
+  honest = saved_text(tab)
   forged = each(
     honest.replace("fire_sponge", "staghorn"),
     honest.replace("fire_sponge", "urchin"),
     honest.replace(`"visits":`, `"ball_outfit":{},"visits":`),
   )
   expect forged != honest
-  tab.store(:local, key, forged)
+  tab.store(:local, game_key, forged)
   tab.reload()
-  expect tab.is_visible(notice)
+  expect tab.is_visible(notice(0))
   tab.click("Get dressed")
   expect tab.is_disabled("Turn back")
 }
 
-fn open_save(text: Str) -> BrowserTab {
-  tab = open_blank_tab()
-  tab.store(:local, key, text)
-  tab.visit("/")
-  tab
-}
-
 test "the title has no notice when there's no save, or one that can be read" {
-  tab = if each(false, true) { open_save(json.encode(Save {})) } else { open_tab("/") }
+  tab = if each(false, true) { open_text(json.encode(Save {})) } else { open_tab("/") }
   expect tab.is_visible("Get dressed") and tab.count(css(".lost-save")) == 0
   tab.reload()
   expect tab.is_visible("Get dressed") and tab.count(css(".lost-save")) == 0
@@ -99,10 +90,10 @@ test "the title has no notice when there's no save, or one that can be read" {
 test "the title says that a save couldn't be read, until the player gets dressed" {
   honest = json.encode(Save { has_begun: true, season: play([(bare, :sweep_crumbs)]) })
   unreadable: List<Text> = [`{`, "", "null", honest.replace("sweep_crumbs", "order_queue")]
-  tab = open_save(each(unreadable))
-  expect tab.is_visible(notice)
+  tab = open_text(each(unreadable))
+  expect tab.is_visible(notice(0))
   tab.reload()
-  expect tab.is_visible(notice)
+  expect tab.is_visible(notice(0))
 
   tab.click("Get dressed")
   expect tab.count(css(".lost-save")) == 0
@@ -111,14 +102,14 @@ test "the title says that a save couldn't be read, until the player gets dressed
 }
 
 test "Get dressed under the notice doesn't erase a season that another tab has begun" {
-  tab = open_save(`{`)
+  tab = open_text(`{`)
   save_unheard(tab, Save { has_begun: true, season: five_chores() })
   tab.click("Get dressed")
-  expect saved_season(tab) == five_chores() and tab.is_visible("Make your entrance")
+  expect saved_game(tab).season == five_chores() and tab.is_visible("Make your entrance")
 }
 
 test "a save that an earlier build wrote still opens" {
-  tab = open_save(
+  tab = open_text(
     `{"has_begun":true,"season":{"visits":[`
       + `{"tide":"first","outfit":{"head":"fire_sponge"},"deed":"order_queue"},`
       + `{"tide":"second","outfit":{"head":"fire_sponge"},"deed":"climb_cake"}]},`
@@ -143,55 +134,38 @@ const old_vote = old_first_visits
   + `"place":"bandstand","outfit":{},"is_reading":false,"arrivals_seen":5}`
 
 test "a save from the third tide, before there were seasons, opens there with no pearls" {
-  tab = open_save(old_third_tide)
+  tab = open_text(old_third_tide)
   expect tab.is_visible("Tide 3 of 5") and tab.is_visible("The Reef Ball")
   tab.click("Seasons")
   expect tab.is_visible("0 of 15 pearls")
 }
 
 test "a save from before there were seasons is the Reef Ball, with no pearls before the vote" {
-  tab = open_save(each(old_third_tide, old_vote.replace(`seen":5`, `seen":4`)))
+  tab = open_text(each(old_third_tide, old_vote.replace(`seen":5`, `seen":4`)))
   tab.click("Turn back")
-  expect saved_season(tab).ball == :reef and saved_pearls(tab).is_empty()
+  expect saved_game(tab).season.ball == :reef and saved_game(tab).pearls.is_empty()
 }
 
 test "a save from before there were seasons has its pearls if it's at the vote, and keeps them" {
-  tab = open_save(old_vote)
+  tab = open_text(old_vote)
   expect tab.texts(css("h2")) == ["You are invited"]
   expect tab.texts(css(".winnings li")) == ["Invited", "Errand"]
   expect tab.is_visible("You have 2 of 15 pearls.")
   tab.click("Turn back")
-  expect saved_pearls(tab) == reef_pair
+  expect saved_game(tab).pearls == reef_pair
 }
 
 test "the pearls of an old tab's vote are kept once this tab has shown them" {
   tab = open_game()
-  tab.store(:local, key, old_vote)
+  tab.store(:local, game_key, old_vote)
   expect tab.is_visible("You have 2 of 15 pearls.")
-  tab.store(:local, key, old_third_tide)
+  tab.store(:local, game_key, old_third_tide)
   expect standing(tab) == ("2 of 15 pearls", 2)
 }
 
 test "a save that's playing a season that isn't open can't be read" {
-  (won, told) = each(
-    (Set<Pearl>(), notice),
-    (reef_pair, notice.replace("No pearls could be recovered", "You still have 2 of 15 pearls")),
-  )
-  expect open_save(json.encode(Save { has_begun: true, season: Season(:treasury), pearls: won }))
-    .is_visible(told)
-}
-
-// Saves a game as another tab would, before this one has had time to hear of it.
-fn save_unheard(tab: BrowserTab, progress: Save) {
-  tab.store(:local, key, json.encode(progress), is_heard: false)
-}
-
-fn saved_season(tab: BrowserTab) -> Season {
-  json.decode<Save>(tab.stored(:local, key) else panic("nothing was saved")).season
-}
-
-fn saved_pearls(tab: BrowserTab) -> Set<Pearl> {
-  json.decode<Save>(tab.stored(:local, key) else panic("nothing was saved")).pearls
+  won = each(Set<Pearl>(), reef_pair)
+  expect open_saved(Save { season: Season(:treasury), pearls: won }).is_visible(notice(won.size))
 }
 
 test "two tabs that do one deed at once do it only once" {
@@ -199,7 +173,7 @@ test "two tabs that do one deed at once do it only once" {
   swept = play([(bare, :sweep_crumbs)])
   save_unheard(tab, Save { has_begun: true, season: swept })
   tab.click("Sweep up the crumbs")
-  expect saved_season(tab) == swept
+  expect saved_game(tab).season == swept
   expect tab.is_visible("Tide 2 of 5") and tab.is_disabled("Sweep up the crumbs")
 }
 
@@ -209,7 +183,7 @@ test "a tab can't enter the ball just as another turns back" {
   four_visits = play(perfect_moves[..4])
   save_unheard(tab, Save { has_begun: true, season: four_visits })
   tab.click("Make your entrance")
-  expect saved_season(tab) == four_visits and tab.is_visible("Tide 5 of 5")
+  expect saved_game(tab).season == four_visits and tab.is_visible("Tide 5 of 5")
 }
 
 test "a tab that tries to enter the ball just as another makes its last visit catches up first" {
@@ -217,7 +191,7 @@ test "a tab that tries to enter the ball just as another makes its last visit ca
   play_five_visits(tab)
   save_unheard(tab, Save { has_begun: true, season: five_chores(), is_reading: true })
   tab.click("Make your entrance")
-  expect saved_season(tab) == five_chores() and tab.texts(css("h2")) == ["Turn the pages"]
+  expect saved_game(tab).season == five_chores() and tab.texts(css("h2")) == ["Turn the pages"]
 
   tab.click("Dress for the ball")
   tab.click("Make your entrance")
@@ -232,7 +206,7 @@ test "Play again in a tab that was left at the vote doesn't erase a newer season
   save_unheard(tab, Save { has_begun: true, season: newer })
   tab.click("Play again")
   tab.click("New season")
-  expect saved_season(tab) == newer and tab.is_visible("Tide 4 of 5")
+  expect saved_game(tab).season == newer and tab.is_visible("Tide 4 of 5")
 }
 
 // Every control that changes the game, with a game that shows it.
@@ -269,11 +243,11 @@ test "a press in a tab that's out of date changes nothing, and brings the tab up
   set_time_limit(120s)
   (shown, control) = each(every_control())
   newer = each(moved_on(shown))
-  tab = open_save(json.encode(shown))
+  tab = open_text(json.encode(shown))
   save_unheard(tab, newer)
   tab.click(control)
   if control == "Play again" or control == "Next season" { tab.click("New season") }
-  expect tab.stored(:local, key) == json.encode(newer)
+  expect tab.stored(:local, game_key) == json.encode(newer)
 
   caught_up = tab.screen()
   tab.reload()
@@ -286,7 +260,7 @@ test "a tab that's out of date strikes out nothing, though another visit is now 
   newer = play(perfect_moves[1..3])
   save_unheard(tab, Save { has_begun: true, season: newer })
   tab.click("Strike out tide 1: Order the queue into line")
-  expect saved_season(tab) == newer and tab.is_visible("Tide 3 of 5")
+  expect saved_game(tab).season == newer and tab.is_visible("Tide 3 of 5")
 }
 
 test "two tabs that both have Gossip open each strike out the visit that was chosen" {
@@ -295,7 +269,7 @@ test "two tabs that both have Gossip open each strike out the visit that was cho
   for tab in [first, second] { tab.click("Gossip") }
   first.click("Strike out tide 1: Order the queue into line")
   second.click("Strike out tide 1: Lend her the cathedral bells")
-  expect saved_season(first) == play(perfect_moves[2..3]) and first.is_visible("Tide 2 of 5")
+  expect saved_game(first).season == play(perfect_moves[2..3]) and first.is_visible("Tide 2 of 5")
 }
 
 test "a tab that's out of date can't start over, even once it has asked" {
@@ -304,7 +278,7 @@ test "a tab that's out of date can't start over, even once it has asked" {
   tab.click("Start over")
   save_unheard(tab, Save { has_begun: true, season: five_chores() })
   tab.click("New season")
-  expect saved_season(tab) == five_chores() and tab.is_visible("Make your entrance")
+  expect saved_game(tab).season == five_chores() and tab.is_visible("Make your entrance")
 }
 
 test "a yes to Play again doesn't erase a season that was begun while it asked" {
@@ -318,7 +292,7 @@ test "a yes to Play again doesn't erase a season that was begun while it asked" 
   second.click("New season")
   visit(second, "Bakery", [], "Sweep up the crumbs")
   first.click("New season")
-  expect saved_season(first) == play([(bare, :sweep_crumbs)])
+  expect saved_game(first).season == play([(bare, :sweep_crumbs)])
 }
 
 test "a yes erases the season that it was asked about, and no other" {
@@ -329,11 +303,11 @@ test "a yes erases the season that it was asked about, and no other" {
     season: each(finished, play(perfect_moves), rehearse(five_chores(), bare)),
   }
 
-  tab = open_save(json.encode(asked_about))
+  tab = open_text(json.encode(asked_about))
   tab.click(each("Start over", "Play again"))
-  tab.store(:local, key, json.encode(meanwhile), is_heard: each(false, true))
+  tab.store(:local, game_key, json.encode(meanwhile), is_heard: each(false, true))
   tab.click("New season")
-  expect saved_season(tab)
+  expect saved_game(tab).season
     == if meanwhile == asked_about { Season(:reef) } else { meanwhile.season }
 }
 
@@ -343,11 +317,11 @@ test "choosing a season unasked doesn't erase a visit or a pearl from another ta
     Save { ..shown, season: five_chores() },
     Save { ..shown, pearls: pearls_opening(:treasury) },
   )
-  tab = open_save(json.encode(shown))
+  tab = open_text(json.encode(shown))
   tab.click("Seasons")
   save_unheard(tab, newer)
   tab.click("Start the Scandal Ball")
-  expect tab.stored(:local, key) == json.encode(newer)
+  expect tab.stored(:local, game_key) == json.encode(newer)
 }
 
 test "a yes keeps the pearls that another tab won while it asked" {
@@ -358,7 +332,7 @@ test "a yes keeps the pearls that another tab won while it asked" {
   second = open_tab("/")
   for button in ["Next arrival"; 4][..] + ["On to the vote"] { second.click(button) }
   first.click("New season")
-  expect saved_season(first) == Season(:reef) and saved_pearls(first) == reef_pair
+  expect saved_game(first).season == Season(:reef) and saved_game(first).pearls == reef_pair
 }
 
 test "the game can still be played when nothing can be saved" {
@@ -393,7 +367,7 @@ test "the ball on the page agrees with the rules, whatever the season" {
   set_time_limit(120s)
   played = random_season(u64(each(0..12)))
   tab = open_tab("/")
-  tab.store(:local, key, json.encode(Save { has_begun: true, season: played }))
+  tab.store(:local, game_key, json.encode(Save { has_begun: true, season: played }))
   tab.reload()
 
   for celebrity in celebrities {

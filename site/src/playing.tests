@@ -1,11 +1,6 @@
 // Steps that the page tests share.
-import json
-import test_tabs { BrowserTab, css, open_blank_tab, open_tab }
-import ./rules/calendar { Ball }
+import test_tabs { BrowserTab, css, open_tab }
 import ./rules/deeds { Deed }
-import ./rules/pearls { Pearl, Prize }
-import ./rules/progress { Save }
-import ./rules/season { Season }
 import ./words/script { script }
 
 pub const admiral_and_diva: List<Text> = ["Fire sponge", "Violet frill", "Vent stones"]
@@ -14,25 +9,6 @@ pub fn open_game() -> BrowserTab {
   tab = open_tab("/")
   tab.click("Get dressed")
   tab
-}
-
-pub fn open_saved(save: Save) -> BrowserTab {
-  tab = open_blank_tab()
-  tab.store(:local, "mistaken-for-the-admiral", json.encode(Save { ..save, has_begun: true }))
-  tab.visit("/")
-  tab
-}
-
-// Invited and Errand from each earlier season, which is just enough to open this one.
-pub fn pearls_opening(ball: Ball) -> Set<Pearl> {
-  Set.of(Ball.all[..Int(ball)].flat_map(it => Prize.all[..2].map(prize => Pearl {
-    ball: it,
-    prize,
-  })))
-}
-
-pub fn open_season(season: Season) -> BrowserTab {
-  open_saved(Save { season, pearls: pearls_opening(season.ball) })
 }
 
 pub fn go_to(tab: BrowserTab, place: Str) { tab.click(css("[role=tab] .place-name", text: place)) }

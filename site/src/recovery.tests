@@ -2,17 +2,16 @@
 import json
 import random
 import test_tabs { BrowserTab, css, open_blank_tab, open_tab, role }
-import ./playing { dress, go_to_the_vote, open_game, open_saved, open_season, pay_visits, standing }
+import ./playing { dress, go_to_the_vote, open_game, pay_visits, standing }
 import ./rules/ball { rehearse }
 import ./rules/calendar { Ball }
 import ./rules/pearls { Pearl, is_open, pearls_earned }
 import ./rules/plays { bare, errand_visits, every_pearl, play, reef_pair }
 import ./rules/progress { Save }
 import ./rules/wardrobe { Outfit }
+import ./saves { game_key, notice, open_saved, open_season, open_text, strongbox_key }
 
 with test_tabs
-
-const key = "mistaken-for-the-admiral"
 
 // What a tab of the one-season game saves when the staghorn is put on.
 const old_staghorn = `{"has_begun":true,"season":{"visits":[]},"place":"bakery",`
@@ -25,10 +24,10 @@ test "pearls outlast a save by a tab of the one-season game, whether or not this
   tab.click("New season")
   if each(false, true) {
     tab.close()
-    open_blank_tab().store(:local, key, old_staghorn)
+    open_blank_tab().store(:local, game_key, old_staghorn)
     tab = open_tab("/")
   } else {
-    tab.store(:local, key, old_staghorn)
+    tab.store(:local, game_key, old_staghorn)
   }
 
   expect standing(tab) == ("2 of 15 pearls", 2)
@@ -72,12 +71,12 @@ fn gain_pearls(tab: BrowserTab, edit won: Set<Pearl>, edit dice: random.Rng) {
   if is_open(won, ball) {
     season = rehearse(errand_visits(ball), bare)
     last_arrival = Save { has_begun: true, season, arrivals_seen: 4, pearls: won }
-    tab.store(:local, key, json.encode(last_arrival))
+    tab.store(:local, game_key, json.encode(last_arrival))
     tab.click("On to the vote")
     won.extend(pearls_earned(season))
   } else {
     pearl = every_pearl[dice.below(every_pearl.size)]
-    tab.store(:local, key, json.encode(Save { has_begun: true, pearls: Set.of([pearl]) }))
+    tab.store(:local, game_key, json.encode(Save { has_begun: true, pearls: Set.of([pearl]) }))
     won.add(pearl)
   }
 }
@@ -94,13 +93,13 @@ test "the page has just the pearls that it has ever had, whatever is saved over 
       tab = open_blank_tab()
     }
 
-    tab.store(:local, key, overwritten(overwrite), is_heard: timing == :heard)
+    tab.store(:local, game_key, overwritten(overwrite), is_heard: timing == :heard)
     if timing == :closed { tab.visit("/") }
     expect_pearls(tab, won)
     gain_pearls(tab, edit won, edit dice)
   }
 
-  tab.store(:local, key, overwritten(overwrite), is_heard: false)
+  tab.store(:local, game_key, overwritten(overwrite), is_heard: false)
   tab.reload()
   expect_pearls(tab, won)
 }
@@ -108,20 +107,23 @@ test "the page has just the pearls that it has ever had, whatever is saved over 
 // The old game's storage.slot sets aside a text that it can't read, or that it drops a field from.
 test "pearls outlast an old tab that saved over them before this build was ever opened" {
   tab = open_blank_tab()
-  tab.store(:local, "{key}.{each("replaced", "unread")}", json.encode(Save { pearls: reef_pair }))
-  tab.store(:local, key, old_staghorn)
+  tab.store(:local, "{game_key}.{each("replaced", "unread")}", json.encode(Save {
+    pearls: reef_pair,
+  }))
+
+  tab.store(:local, game_key, old_staghorn)
   tab.visit("/")
   expect_pearls(tab, reef_pair)
 }
 
 test "pearls that the strongbox had no room for go in at the next move" {
   tab = open_blank_tab()
-  tab.store(:local, key, json.encode(Save { has_begun: true, pearls: reef_pair }))
+  tab.store(:local, game_key, json.encode(Save { has_begun: true, pearls: reef_pair }))
   tab.set_storage_full(true)
   tab.visit("/")
   tab.set_storage_full(false)
   tab.click("Staghorn")
-  tab.store(:local, key, old_staghorn)
+  tab.store(:local, game_key, old_staghorn)
   tab.reload()
   expect_pearls(tab, reef_pair)
 }
@@ -129,24 +131,18 @@ test "pearls that the strongbox had no room for go in at the next move" {
 test "a tab that missed another's pearl keeps it, along with its own" {
   tab = open_saved(Save { pearls: reef_pair })
   theirs = Set.of([Pearl { ball: :reef, prize: :honor }])
-  tab.store(:local, "{key}-pearls", json.encode(Save { pearls: theirs }), is_heard: false)
+  tab.store(:local, strongbox_key, json.encode(Save { pearls: theirs }), is_heard: false)
   tab.click("Staghorn")
-  tab.store(:local, key, old_staghorn)
+  tab.store(:local, game_key, old_staghorn)
   expect_pearls(tab, reef_pair.union(theirs))
 }
 
-const notice = "Your saved game couldn’t be read, so this is a new season."
-
 // The title has to say the same after a reload, since the damaged save is still there.
-fn open_damaged(text: Str, ending: Str) -> BrowserTab {
-  tab = open_blank_tab()
-  tab.store(:local, key, text)
-  tab.visit("/")
-  expect tab.texts(role(:alert)) == ["{notice} {ending}"]
+fn go_past_notice(tab: BrowserTab, pearls: Int) {
+  expect tab.texts(role(:alert)) == [notice(pearls)]
   tab.reload()
-  expect tab.texts(role(:alert)) == ["{notice} {ending}"]
+  expect tab.texts(role(:alert)) == [notice(pearls)]
   tab.click("Get dressed")
-  tab
 }
 
 fn scandal_save() -> Text {
@@ -156,7 +152,8 @@ fn scandal_save() -> Text {
 
 test "a save with a visit that isn't allowed, or an unknown place, keeps its pearls" {
   (was, now) = each(("fire_sponge", "tube_sponge"), ("bakery", "moon"))
-  tab = open_damaged(scandal_save().replace(was, now), "You still have 15 of 15 pearls.")
+  tab = open_text(scandal_save().replace(was, now))
+  go_past_notice(tab, 15)
   expect tab.is_visible("Tide 1 of 5") and tab.is_visible("The Reef Ball")
   expect ["Bare head", "Bare back", "Bare claws"].all(it => tab.is_checked(it))
   expect standing(tab) == ("15 of 15 pearls", 5)
@@ -169,14 +166,18 @@ test "a pearl that's listed twice is kept once, and an unknown one is ignored" {
   text = `{"has_begun":true,"season":{"ball":"scandal","visits":[]},"pearls":[`
     + "{invited},{invited},"
     + `{"ball":"reef","prize":"gold"}]}`
-  expect standing(open_damaged(text, "You still have 1 of 15 pearls.")) == ("1 of 15 pearls", 1)
+  tab = open_text(text)
+  go_past_notice(tab, 1)
+  expect standing(tab) == ("1 of 15 pearls", 1)
 }
 
 test "a refused season wins no pearl at its vote, and text that's cut short gives none" {
   vote = Save { has_begun: true, season: rehearse(errand_visits(:reef), bare), arrivals_seen: 5 }
   whole = scandal_save()
   text = each(json.encode(vote).replace("bakery", "moon"), "{whole[..whole.size - 1]}")
-  expect standing(open_damaged(text, "No pearls could be recovered.")) == ("0 of 15 pearls", 1)
+  tab = open_text(text)
+  go_past_notice(tab, 0)
+  expect standing(tab) == ("0 of 15 pearls", 1)
 }
 
 // A part of a save, and a value that's wrong there.
@@ -207,23 +208,24 @@ test "whichever part of a save is damaged, the page has just the pearls that it 
   expect tree.put_at(path.split('.').list(), json.parse(wrong).tree())
 
   listed = Set.of(if path == "pearls.0" { drawn[1..] } else { drawn[..] })
-  tab = open_damaged(tree.json(), "You still have {listed.size} of 15 pearls.")
+  tab = open_text(tree.json())
+  go_past_notice(tab, listed.size)
   expect tab.is_visible("Tide 1 of 5") and tab.is_visible("The Reef Ball")
   expect_pearls(tab, listed)
 }
 
 test "the notice counts the pearls from before the damage, and follows further damage" {
   tab = open_saved(Save { pearls: reef_pair })
-  tab.store(:local, key, `{`)
+  tab.store(:local, game_key, `{`)
   tab.reload()
-  expect tab.texts(role(:alert)) == ["{notice} You still have 2 of 15 pearls."]
-  tab.store(:local, key, scandal_save().replace("bakery", "moon"))
-  expect tab.texts(role(:alert)) == ["{notice} You still have 15 of 15 pearls."]
+  expect tab.texts(role(:alert)) == [notice(2)]
+  tab.store(:local, game_key, scandal_save().replace("bakery", "moon"))
+  expect tab.texts(role(:alert)) == [notice(15)]
 }
 
 test "a tab that missed the damage keeps its pearls as it saves over it" {
   tab = open_tab("/")
-  tab.store(:local, key, scandal_save().replace("bakery", "moon"), is_heard: false)
+  tab.store(:local, game_key, scandal_save().replace("bakery", "moon"), is_heard: false)
   tab.click("Get dressed")
   expect_pearls(tab, Set.of(every_pearl))
 }
@@ -231,15 +233,15 @@ test "a tab that missed the damage keeps its pearls as it saves over it" {
 test "a season that its own save doesn't open is refused, whatever pearls are kept elsewhere" {
   tab = open_saved(Save { pearls: reef_pair })
   season = rehearse(errand_visits(:scandal), bare)
-  tab.store(:local, key, json.encode(Save { has_begun: true, season, arrivals_seen: 5 }))
+  tab.store(:local, game_key, json.encode(Save { has_begun: true, season, arrivals_seen: 5 }))
   tab.reload()
-  expect tab.texts(role(:alert)) == ["{notice} You still have 2 of 15 pearls."]
+  expect tab.texts(role(:alert)) == [notice(2)]
 }
 
 test "an unknown pearl in the strongbox doesn't take the others with it" {
   tab = open_blank_tab()
   damaged = json.encode(Save { pearls: Set.of(every_pearl[..3]) }).replace("honor", "gold")
-  tab.store(:local, "{key}-pearls", damaged)
+  tab.store(:local, strongbox_key, damaged)
   tab.visit("/")
   expect_pearls(tab, reef_pair)
 }
@@ -266,25 +268,25 @@ test "the game and the strongbox are saved as exactly these texts" {
   pearls = `"pearls":[{"ball":"reef","prize":"invited"},{"ball":"reef","prize":"errand"}]}`
   game = `{"has_begun":true,"season":{"ball":"scandal","visits":[]},"place":"bakery",`
     + `"outfit":{},"is_reading":false,"arrivals_seen":0,`
-  expect tab.stored(:local, key) == game + pearls
-  expect tab.stored(:local, "{key}-pearls") == `{` + pearls
+  expect tab.stored(:local, game_key) == game + pearls
+  expect tab.stored(:local, strongbox_key) == `{` + pearls
 }
 
 test "a garbled strongbox is filled again from the game, with no notice" {
   tab = open_with_two_pearls_won()
-  tab.store(:local, "{key}-pearls", `{`, is_heard: each(false, true))
+  tab.store(:local, strongbox_key, `{`, is_heard: each(false, true))
   tab.reload()
   expect tab.count(role(:alert)) == 0 and tab.is_visible("The Scandal Ball")
   expect standing(tab) == ("2 of 15 pearls", 2)
 
-  tab.store(:local, key, `{"has_begun":true,"season":{"visits":[]}}`, is_heard: false)
+  tab.store(:local, game_key, `{"has_begun":true,"season":{"visits":[]}}`, is_heard: false)
   tab.reload()
   expect standing(tab) == ("2 of 15 pearls", 2)
 }
 
 test "no pearl is recovered if the game and the strongbox are both garbled" {
   tab = open_blank_tab()
-  for garbled in [key, "{key}-pearls"] { tab.store(:local, garbled, `{`) }
+  for garbled in [game_key, strongbox_key] { tab.store(:local, garbled, `{`) }
   tab.visit("/")
-  expect tab.texts(role(:alert)) == ["{notice} No pearls could be recovered."]
+  expect tab.texts(role(:alert)) == [notice(0)]
 }

@@ -1,6 +1,7 @@
 import test_tabs { css }
-import ../playing { dress, open_game, open_season, spend_tide }
+import ../playing { dress, open_game, spend_tide }
 import ../rules/plays { errand_visits }
+import ../saves { open_season }
 
 with test_tabs
 

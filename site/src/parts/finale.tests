@@ -1,8 +1,9 @@
 import test_tabs { css }
-import ../playing { go_to_the_vote, open_saved }
+import ../playing { go_to_the_vote }
 import ../rules/pearls { Pearl }
 import ../rules/plays { errand_visits, every_pearl }
 import ../rules/progress { Save }
+import ../saves { open_saved }
 
 test "the fifteenth pearl brings the picture and the last word, and the fourteenth doesn't"
     with test_tabs {

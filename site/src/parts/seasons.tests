@@ -1,7 +1,8 @@
 import test_tabs { BrowserTab, css }
-import ../playing { dress, go_to_the_vote, open_game, open_saved, open_season }
+import ../playing { dress, go_to_the_vote, open_game }
 import ../rules/plays { errand_visits, reef_pair }
 import ../rules/progress { Save }
+import ../saves { open_saved, open_season }
 
 with test_tabs
 

@@ -1,8 +1,9 @@
 import test_tabs { BrowserTab, css }
-import ../playing { open_saved, open_season, strike }
+import ../playing { strike }
 import ../rules/ball { rehearse }
 import ../rules/plays { bare, errand_visits, perfect_moves, play }
 import ../rules/progress { Save }
+import ../saves { open_saved, open_season }
 
 with test_tabs
 

@@ -1,11 +1,10 @@
 import test_tabs { BrowserTab, css }
-import ../playing {
-  admiral_and_diva, do_four_chores, dress, go_to, open_game, open_season, spend_tide, visit,
-}
+import ../playing { admiral_and_diva, do_four_chores, dress, go_to, open_game, spend_tide, visit }
 import ../rules/calendar { Ball }
 import ../rules/deeds { Deed }
 import ../rules/plays { errand_visits }
 import ../rules/wardrobe { Piece }
+import ../saves { open_season }
 
 with test_tabs
 

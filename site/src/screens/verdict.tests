@@ -1,10 +1,10 @@
 import test_tabs { BrowserTab, css }
 import ../playing {
-  admiral_and_diva, dress, go_to_the_vote, open_game, open_season, play_five_visits, spend_tide,
-  visit,
+  admiral_and_diva, dress, go_to_the_vote, open_game, play_five_visits, spend_tide, visit,
 }
 import ../rules/calendar { Ball }
 import ../rules/plays { errand_visits }
+import ../saves { open_season }
 
 with test_tabs
 
