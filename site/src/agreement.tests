@@ -2,7 +2,7 @@
 // plays drawn seasons on the page, and compares each screen with what the tests' own build of the
 // rules says.
 import test_tabs { BrowserTab, css }
-import ./playing { dress, go_to }
+import ./playing { dress, go_to, labels }
 import ./rules/ball {
   deeds_of, ending, hearts, is_broken_promise, reputation, votes, votes_for_you, worth,
 }
@@ -36,7 +36,7 @@ test "every screen agrees with the rules, all through a season" {
   var season = Season(whole.ball)
   for visit in whole.visits {
     go_to(tab, visit.deed.place.label)
-    change_into(tab, visit.outfit)
+    dress(tab, labels(visit.outfit))
     check_standings(tab, season, visit)
     check_originals(tab, season)
     for deed in visit.deed.place.deeds() { check_card(tab, season, visit.outfit, deed) }
@@ -48,7 +48,7 @@ test "every screen agrees with the rules, all through a season" {
   }
 
   outfit = whole.ball_outfit else panic("a drawn season has a ball")
-  change_into(tab, outfit)
+  dress(tab, labels(outfit))
   check_cloakroom(tab, season, whole)
   check_originals(tab, whole)
   tab.click("Make your entrance")
@@ -80,10 +80,6 @@ fn check_strike(tab: BrowserTab, whole: Season) {
   check_originals(tab, rest)
   tab.click("Gossip")
   expect tab.texts(css("tbody td")) == memories(rest).flat_map(it => gossip_row(rest, it))
-}
-
-fn change_into(tab: BrowserTab, outfit: Outfit) {
-  dress(tab, outfit.pieces().map(piece => "{piece.label}"))
 }
 
 fn check_timetable(tab: BrowserTab, season: Season) {

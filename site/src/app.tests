@@ -1,5 +1,8 @@
 import test_tabs { BrowserTab, css, open_tab }
-import ./playing { admiral_and_diva, dress, go_to_the_vote, open_game, play_five_visits, visit }
+import ./playing {
+  admiral_and_diva, arrival_buttons, dress, go_to_the_vote, open_game, play_perfect_moves,
+  see_the_arrivals, visit,
+}
 import ./rules/plays { errand_visits, every_pearl }
 import ./rules/progress { Save }
 import ./saves { open_saved }
@@ -20,8 +23,8 @@ test "every screen fits a phone, and opens at its top" {
   expect fits(tab) and tab.bounding_box(css("h1")).y >= 0.0
   tab.click("Turn back")
 
-  play_five_visits(tab)
-  for button in ["Make your entrance"][..] + ["Next arrival"; 4] + ["On to the vote"] {
+  play_perfect_moves(tab)
+  for button in ["Make your entrance"][..] + arrival_buttons {
     expect fits(tab)
     tab.click(button)
   }
@@ -85,11 +88,11 @@ fn on_each_screen(tab: BrowserTab, look: fn()) {
   tab.click("Sweep up the crumbs")
   look()
   tab.click("Turn back")
-  play_five_visits(tab)
+  play_perfect_moves(tab)
   look()
   tab.click("Make your entrance")
   look()
-  for button in ["Next arrival"; 4][..] + ["On to the vote"] { tab.click(button) }
+  see_the_arrivals(tab)
   look()
 }
 
@@ -131,6 +134,6 @@ test "in a narrow window, nothing that's pinned covers the control that has the 
 test "clicking and reloading at random never breaks the page" {
   set_time_limit(120s)
   tab = open_game()
-  if each(false, true) { play_five_visits(tab) }
+  if each(false, true) { play_perfect_moves(tab) }
   tab.run_random_steps(40)
 }

@@ -1,6 +1,9 @@
 // One player wins all fifteen pearls, from a new game. Every answer here is the owner's.
 import test_tabs { BrowserTab, css, open_tab }
-import ./playing { dress, go_to_the_vote, open_game, pay_visits, standing, visit }
+import ./playing {
+  arrival_buttons, dress, go_to_the_vote, open_game, pay_visits, pearls_and_seasons,
+  see_the_arrivals, visit,
+}
 import ./words/endings { last_word_of_all }
 
 test "all fifteen pearls can be won" with test_tabs {
@@ -34,7 +37,7 @@ fn start_anew(tab: BrowserTab, button: Str) {
 }
 
 fn run_the_first_errand(tab: BrowserTab) {
-  expect standing(tab) == ("0 of 15 pearls", 1)
+  expect pearls_and_seasons(tab) == ("0 of 15 pearls", 1)
   pay_visits(tab, [
     ["Climb the wedding cake"],
     ["Wash the glasses", "Kelp cloak"],
@@ -48,19 +51,21 @@ fn run_the_first_errand(tab: BrowserTab) {
   expect has_lot(tab, "Admiral −1 Disgraced")
 
   tab.click("Make your entrance")
-  for _ in 0..4 { tab.click("Next arrival") }
-  expect standing(tab) == ("0 of 15 pearls", 1)
+  for button in arrival_buttons[..4] { tab.click(button) }
+  expect pearls_and_seasons(tab) == ("0 of 15 pearls", 1)
   tab.click("On to the vote")
   expect ballots(tab) == "−3 +2 +2 +2 −1 +2" and earned(tab) == ["Invited", "Errand"]
-  expect standing(tab) == ("2 of 15 pearls", 2)
+  expect pearls_and_seasons(tab) == ("2 of 15 pearls", 2)
 
   tab.click("Turn back")
   dress(tab, ["Fire sponge"])
   go_to_the_vote(tab)
-  expect tab.texts(css("h2")) == ["Not on the list"] and standing(tab) == ("2 of 15 pearls", 2)
+  expect tab.texts(css("h2")) == ["Not on the list"]
+    and pearls_and_seasons(tab) == ("2 of 15 pearls", 2)
   tab.reload()
   second = open_tab("/")
-  expect standing(tab) == ("2 of 15 pearls", 2) and standing(second) == ("2 of 15 pearls", 2)
+  expect pearls_and_seasons(tab) == ("2 of 15 pearls", 2)
+    and pearls_and_seasons(second) == ("2 of 15 pearls", 2)
   second.close()
 }
 
@@ -75,7 +80,7 @@ fn win_the_first_honor(tab: BrowserTab) {
   ])
   try_on(tab, ["Tube sponge", "Pom-poms"], "6 votes", "Errand not done")
   go_to_the_vote(tab)
-  expect earned(tab) == ["Invited", "Honor"] and standing(tab) == ("3 of 15 pearls", 2)
+  expect earned(tab) == ["Invited", "Honor"] and pearls_and_seasons(tab) == ("3 of 15 pearls", 2)
 
   tab.click("Next season")
   tab.click("Cancel")
@@ -112,13 +117,13 @@ fn cause_a_scandal(tab: BrowserTab) {
   try_on(tab, ["Staghorn"], "4 votes", "Errand not done")
   expect tab.count(css(".originals p", text: "Disgraced")) == 2
   go_to_the_vote(tab)
-  expect earned(tab) == ["Invited"] and standing(tab) == ("4 of 15 pearls", 2)
+  expect earned(tab) == ["Invited"] and pearls_and_seasons(tab) == ("4 of 15 pearls", 2)
 
   tab.click("Try another outfit")
   try_on(tab, [], "4 votes", "Errand done")
   expect ["Admiral −1", "Diva −3", "Taxman −3"].all(it => has_lot(tab, "{it} Disgraced"))
   go_to_the_vote(tab)
-  expect standing(tab) == ("5 of 15 pearls", 3)
+  expect pearls_and_seasons(tab) == ("5 of 15 pearls", 3)
 }
 
 fn make_the_taxman_popular(tab: BrowserTab) {
@@ -137,7 +142,7 @@ fn make_the_taxman_popular(tab: BrowserTab) {
   try_on(tab, [], "1 vote", "Errand done")
   expect tab.texts(css(".originals li"))[4].starts_with("Taxman +5 Adored")
   go_to_the_vote(tab)
-  expect earned(tab).is_empty() and standing(tab) == ("5 of 15 pearls", 3)
+  expect earned(tab).is_empty() and pearls_and_seasons(tab) == ("5 of 15 pearls", 3)
 
   tab.click("Try another outfit")
   try_on(tab, ["Tube sponge", "Violet frill"], "4 votes", "Errand done")
@@ -180,8 +185,8 @@ fn dress_the_admiral(tab: BrowserTab) {
   expect tab.texts(css(".owed"))
     == ["A promise is a promise. The Admiral is made to wear the staghorn and the pom-poms."]
 
-  for button in ["Next arrival"; 4][..] + ["On to the vote"] { tab.click(button) }
-  expect standing(tab) == ("11 of 15 pearls", 5) and not tab.is_visible("Next season")
+  see_the_arrivals(tab)
+  expect pearls_and_seasons(tab) == ("11 of 15 pearls", 5) and not tab.is_visible("Next season")
 }
 
 fn win_honor(tab: BrowserTab, ball: Str, moves: [List<Text>], pieces: [Text]) {
@@ -243,5 +248,5 @@ fn win_the_other_honors(tab: BrowserTab) {
     ],
     ["Staghorn", "Sand dollars"],
   )
-  expect standing(tab) == ("15 of 15 pearls", 5) and tab.is_visible(last_word_of_all)
+  expect pearls_and_seasons(tab) == ("15 of 15 pearls", 5) and tab.is_visible(last_word_of_all)
 }

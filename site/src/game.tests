@@ -1,11 +1,12 @@
 import json
-import random
 import test_tabs { BrowserTab, css, open_tab }
 import ./playing {
-  admiral_and_diva, dress, go_to, go_to_the_vote, open_game, play_five_visits, standing, visit,
+  admiral_and_diva, dress, go_to, go_to_the_vote, open_game, pearls_and_seasons, play_perfect_moves,
+  see_the_arrivals, visit,
 }
 import ./rules/ball { hearts, rehearse }
 import ./rules/citizens { Neighbor }
+import ./rules/drawn { drawn_season }
 import ./rules/originals { left_with, reclaimed_from }
 import ./rules/pearls { Pearl }
 import ./rules/plays { bare, errand_visits, five_chores, perfect_moves, play, reef_pair }
@@ -36,7 +37,7 @@ test "a reload keeps the outfit, the place and the story that's being read" {
 
 test "a reload at the ball goes on from the same arrival" {
   tab = open_game()
-  play_five_visits(tab)
+  play_perfect_moves(tab)
   tab.click("Make your entrance")
   tab.click("Next arrival")
   tab.reload()
@@ -160,7 +161,7 @@ test "the pearls of an old tab's vote are kept once this tab has shown them" {
   tab.store(:local, game_key, old_vote)
   expect tab.is_visible("You have 2 of 15 pearls.")
   tab.store(:local, game_key, old_third_tide)
-  expect standing(tab) == ("2 of 15 pearls", 2)
+  expect pearls_and_seasons(tab) == ("2 of 15 pearls", 2)
 }
 
 test "a save that's playing a season that isn't open can't be read" {
@@ -179,7 +180,7 @@ test "two tabs that do one deed at once do it only once" {
 
 test "a tab can't enter the ball just as another turns back" {
   tab = open_game()
-  play_five_visits(tab)
+  play_perfect_moves(tab)
   four_visits = play(perfect_moves[..4])
   save_unheard(tab, Save { has_begun: true, season: four_visits })
   tab.click("Make your entrance")
@@ -188,7 +189,7 @@ test "a tab can't enter the ball just as another turns back" {
 
 test "a tab that tries to enter the ball just as another makes its last visit catches up first" {
   tab = open_game()
-  play_five_visits(tab)
+  play_perfect_moves(tab)
   save_unheard(tab, Save { has_begun: true, season: five_chores(), is_reading: true })
   tab.click("Make your entrance")
   expect saved_game(tab).season == five_chores() and tab.texts(css("h2")) == ["Turn the pages"]
@@ -200,7 +201,7 @@ test "a tab that tries to enter the ball just as another makes its last visit ca
 
 test "Play again in a tab that was left at the vote doesn't erase a newer season" {
   tab = open_game()
-  play_five_visits(tab)
+  play_perfect_moves(tab)
   go_to_the_vote(tab)
   newer = play(perfect_moves[..3])
   save_unheard(tab, Save { has_begun: true, season: newer })
@@ -283,7 +284,7 @@ test "a tab that's out of date can't start over, even once it has asked" {
 
 test "a yes to Play again doesn't erase a season that was begun while it asked" {
   first = open_game()
-  play_five_visits(first)
+  play_perfect_moves(first)
   go_to_the_vote(first)
   first.click("Play again")
 
@@ -330,7 +331,7 @@ test "a yes keeps the pearls that another tab won while it asked" {
   first.click("Start over")
 
   second = open_tab("/")
-  for button in ["Next arrival"; 4][..] + ["On to the vote"] { second.click(button) }
+  see_the_arrivals(second)
   first.click("New season")
   expect saved_game(first).season == Season(:reef) and saved_game(first).pearls == reef_pair
 }
@@ -343,33 +344,11 @@ test "the game can still be played when nothing can be saved" {
   expect tab.has_text(css(".goal"), "Votes so far: 1.")
 }
 
-// A whole season of choices at random, of which the rules refuse most.
-fn random_season(seed: u64) -> Season {
-  var dice = random.new(seed), played = Season(:reef)
-  while played.ball_outfit is none {
-    var worn = Outfit {}
-    for _ in 0..4 {
-      worn = played.wearable(worn.wearing(Piece.all[dice.below(Piece.all.size)]))
-    }
-
-    if played.tide() is none {
-      played.enter_ball(worn) catch _ { panic("the outfit is wearable") }
-    } else {
-      played.visit(worn, Deed.all[dice.below(Deed.all.size)]) catch _ { continue }
-    }
-  }
-
-  played
-}
-
 // The rules are compiled separately for the page, so this checks that build against the tests' own.
 test "the ball on the page agrees with the rules, whatever the season" {
   set_time_limit(120s)
-  played = random_season(u64(each(0..12)))
-  tab = open_tab("/")
-  tab.store(:local, game_key, json.encode(Save { has_begun: true, season: played }))
-  tab.reload()
-
+  played = drawn_season(each(0..12))
+  tab = open_season(played)
   for celebrity in celebrities {
     expect tab.count(css(".remark:not(.realization)")) == left_with(played, celebrity).size
     expect tab.count(css(".realization")) == reclaimed_from(played, celebrity).size

@@ -1,6 +1,9 @@
 // Steps that the page tests share.
 import test_tabs { BrowserTab, css, open_tab }
 import ./rules/deeds { Deed }
+import ./rules/plays { perfect_moves, play }
+import ./rules/season { Season }
+import ./rules/wardrobe { Outfit }
 import ./words/script { script }
 
 pub const admiral_and_diva: List<Text> = ["Fire sponge", "Violet frill", "Vent stones"]
@@ -18,6 +21,8 @@ pub fn dress(tab: BrowserTab, pieces: [Text]) {
   for slot in ["Bare head", "Bare back", "Bare claws"] { tab.click(slot) }
   for piece in pieces { tab.click(piece) }
 }
+
+pub fn labels(outfit: Outfit) -> List<Text> { outfit.pieces().map(piece => "{piece.label}") }
 
 pub fn visit(tab: BrowserTab, place: Str, pieces: [Text], deed: Str) {
   go_to(tab, place)
@@ -45,7 +50,7 @@ pub fn strike(tab: BrowserTab, tide: Int, deed: Str) {
 }
 
 // What Seasons says of the total, and how many seasons it offers.
-pub fn standing(tab: BrowserTab) -> (Text, Int) {
+pub fn pearls_and_seasons(tab: BrowserTab) -> (Text, Int) {
   tab.click("Seasons")
   seen = (tab.texts(css(".pearl-total"))[0], tab.count(css(".season button")))
   tab.click("Back to the reef")
@@ -59,30 +64,16 @@ pub fn do_four_chores(tab: BrowserTab) {
   spend_tide(tab, "Bandstand", [], "Turn the pages")
 }
 
-// Plays up to the cloakroom. The outfit of the last visit then wins all six votes.
-pub fn play_five_visits(tab: BrowserTab) {
-  visit(tab, "Bakery", admiral_and_diva, "Order the queue into line")
-  tab.click("Next tide")
-  visit(tab, "Bandstand", ["Fire sponge", "Kelp cloak", "Sea mint"], "Lend her the cathedral bells")
-  tab.click("Next tide")
-  visit(tab, "Bandstand", ["Tube sponge", "Kelp cloak"], "Get stuck in the tuba")
-  tab.click("Next tide")
-  visit(tab, "Studio", ["Fire sponge", "Violet frill", "Pom-poms"], "Declare him a genius")
-  tab.click("Next tide")
-  visit(
-    tab,
-    "Post Office",
-    ["Fire sponge", "Staghorn", "Vent stones"],
-    "Promise to escort the mail",
-  )
-  tab.click("Dress for the ball")
+// Pays the visits of a season from rules/plays.tests, on the page.
+pub fn act_out(tab: BrowserTab, season: Season) {
+  for paid in season.visits {
+    visit(tab, paid.deed.place.label, labels(paid.outfit), script(paid.deed).offer)
+    tab.click(if paid.tide == :fifth { "Dress for the ball" } else { "Next tide" })
+  }
 }
 
-pub fn go_to_the_vote(tab: BrowserTab) {
-  tab.click("Make your entrance")
-  for _ in 0..4 { tab.click("Next arrival") }
-  tab.click("On to the vote")
-}
+// Plays up to the cloakroom. The outfit of the last visit then wins all six votes.
+pub fn play_perfect_moves(tab: BrowserTab) { act_out(tab, play(perfect_moves)) }
 
 // Plays up to the cloakroom, with a promise that Otto credits to the Admiral.
 pub fn promise_and_do_chores(tab: BrowserTab) {
@@ -93,4 +84,18 @@ pub fn promise_and_do_chores(tab: BrowserTab) {
     ["Turn the pages"],
     ["Roll the bandages"],
   ])
+}
+
+// The button that leads on from each of the five arrivals.
+pub const arrival_buttons: List<Text> = [
+  "Next arrival", "Next arrival", "Next arrival", "Next arrival", "On to the vote",
+]
+
+pub fn see_the_arrivals(tab: BrowserTab) {
+  for button in arrival_buttons { tab.click(button) }
+}
+
+pub fn go_to_the_vote(tab: BrowserTab) {
+  tab.click("Make your entrance")
+  see_the_arrivals(tab)
 }

@@ -2,7 +2,7 @@
 import json
 import random
 import test_tabs { BrowserTab, css, open_blank_tab, open_tab, role }
-import ./playing { dress, go_to_the_vote, open_game, pay_visits, standing }
+import ./playing { act_out, dress, go_to_the_vote, open_game, pearls_and_seasons }
 import ./rules/ball { rehearse }
 import ./rules/calendar { Ball }
 import ./rules/pearls { Pearl, is_open, pearls_earned }
@@ -30,14 +30,14 @@ test "pearls outlast a save by a tab of the one-season game, whether or not this
     tab.store(:local, game_key, old_staghorn)
   }
 
-  expect standing(tab) == ("2 of 15 pearls", 2)
+  expect pearls_and_seasons(tab) == ("2 of 15 pearls", 2)
   tab.reload()
-  expect standing(tab) == ("2 of 15 pearls", 2)
+  expect pearls_and_seasons(tab) == ("2 of 15 pearls", 2)
 
   tab.click("Seasons")
   tab.click("Start the Scandal Ball")
   tab.reload()
-  expect tab.is_visible("The Scandal Ball") and standing(tab) == ("2 of 15 pearls", 2)
+  expect tab.is_visible("The Scandal Ball") and pearls_and_seasons(tab) == ("2 of 15 pearls", 2)
 }
 
 fn expect_pearls(tab: BrowserTab, won: Set<Pearl>) {
@@ -156,9 +156,9 @@ test "a save with a visit that isn't allowed, or an unknown place, keeps its pea
   go_past_notice(tab, 15)
   expect tab.is_visible("Tide 1 of 5") and tab.is_visible("The Reef Ball")
   expect ["Bare head", "Bare back", "Bare claws"].all(it => tab.is_checked(it))
-  expect standing(tab) == ("15 of 15 pearls", 5)
+  expect pearls_and_seasons(tab) == ("15 of 15 pearls", 5)
   tab.reload()
-  expect tab.count(css(".lost-save")) == 0 and standing(tab) == ("15 of 15 pearls", 5)
+  expect tab.count(css(".lost-save")) == 0 and pearls_and_seasons(tab) == ("15 of 15 pearls", 5)
 }
 
 test "a pearl that's listed twice is kept once, and an unknown one is ignored" {
@@ -168,7 +168,7 @@ test "a pearl that's listed twice is kept once, and an unknown one is ignored" {
     + `{"ball":"reef","prize":"gold"}]}`
   tab = open_text(text)
   go_past_notice(tab, 1)
-  expect standing(tab) == ("1 of 15 pearls", 1)
+  expect pearls_and_seasons(tab) == ("1 of 15 pearls", 1)
 }
 
 test "a refused season wins no pearl at its vote, and text that's cut short gives none" {
@@ -177,7 +177,7 @@ test "a refused season wins no pearl at its vote, and text that's cut short give
   text = each(json.encode(vote).replace("bakery", "moon"), "{whole[..whole.size - 1]}")
   tab = open_text(text)
   go_past_notice(tab, 0)
-  expect standing(tab) == ("0 of 15 pearls", 1)
+  expect pearls_and_seasons(tab) == ("0 of 15 pearls", 1)
 }
 
 // A part of a save, and a value that's wrong there.
@@ -249,13 +249,7 @@ test "an unknown pearl in the strongbox doesn't take the others with it" {
 // Wins Invited and Errand in a new game, and goes on to the Scandal Ball.
 fn open_with_two_pearls_won() -> BrowserTab {
   tab = open_game()
-  pay_visits(tab, [
-    ["Climb the wedding cake"],
-    ["Wash the glasses", "Kelp cloak"],
-    ["Break up a brawl", "Fire sponge", "Vent stones"],
-    ["Declare him a genius", "Sugar kelp", "Violet frill"],
-    ["Get stuck in the tuba", "Tube sponge"],
-  ])
+  act_out(tab, errand_visits(:reef))
   dress(tab, [])
   go_to_the_vote(tab)
   tab.click("Next season")
@@ -277,11 +271,11 @@ test "a garbled strongbox is filled again from the game, with no notice" {
   tab.store(:local, strongbox_key, `{`, is_heard: each(false, true))
   tab.reload()
   expect tab.count(role(:alert)) == 0 and tab.is_visible("The Scandal Ball")
-  expect standing(tab) == ("2 of 15 pearls", 2)
+  expect pearls_and_seasons(tab) == ("2 of 15 pearls", 2)
 
   tab.store(:local, game_key, `{"has_begun":true,"season":{"visits":[]}}`, is_heard: false)
   tab.reload()
-  expect standing(tab) == ("2 of 15 pearls", 2)
+  expect pearls_and_seasons(tab) == ("2 of 15 pearls", 2)
 }
 
 test "no pearl is recovered if the game and the strongbox are both garbled" {

@@ -1,6 +1,8 @@
 // Visits struck out on the page, from a new game. Every answer here is the owner's.
 import test_tabs { BrowserTab, css, open_tab }
-import ./playing { dress, go_to, go_to_the_vote, open_game, pay_visits, strike, visit }
+import ./playing {
+  dress, go_to, go_to_the_vote, open_game, pay_visits, pearls_and_seasons, strike, visit,
+}
 
 with test_tabs
 
@@ -20,13 +22,6 @@ fn expect_dressing(tab: BrowserTab, tide: Int, place: Str, pieces: [Text]) {
 fn credits(tab: BrowserTab) -> List<Text> {
   tab.click("Gossip")
   seen = tab.texts(css("tbody td")).chunks(6).map(row => "{row[4]}")
-  tab.click("Back to the reef")
-  seen
-}
-
-fn pearl_total(tab: BrowserTab) -> Text {
-  tab.click("Seasons")
-  seen = tab.texts(css(".pearl-total")).join("")
   tab.click("Back to the reef")
   seen
 }
@@ -114,7 +109,8 @@ fn mend_a_near_miss(tab: BrowserTab) {
 
   strike(tab, 2, "Promise to escort the mail")
   expect_dressing(tab, 5, "Post Office", ["Fire sponge"])
-  expect pearl_total(tab) == "1 of 15 pearls" and own_hearts(tab) == "+2 +2 0 +2 +1 +2"
+  expect pearls_and_seasons(tab) == ("1 of 15 pearls", 1)
+  expect own_hearts(tab) == "+2 +2 0 +2 +1 +2"
   expect credits(tab).any(it => it == "You, since the violet frill slipped on tide 3")
 
   pay_visits(tab, [["Break up a brawl", "Fire sponge", "Vent stones"]])
@@ -141,5 +137,5 @@ fn strike_in_the_next_season(tab: BrowserTab) {
   expect tab.texts(css(".tides .sr-only"))[0] == "First tide: the Bishop calls at the Tavern"
   expect tab.texts(css(".originals li:has(.owes) b")) == ["Duchess"]
   expect tab.texts(css(".owes")) == ["Owes the tube sponge"]
-  expect pearl_total(tab) == "2 of 15 pearls"
+  expect pearls_and_seasons(tab) == ("2 of 15 pearls", 2)
 }

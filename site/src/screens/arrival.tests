@@ -1,13 +1,14 @@
 import test_tabs { css }
 import ../playing {
-  do_four_chores, dress, open_game, pay_visits, play_five_visits, promise_and_do_chores, spend_tide,
+  arrival_buttons, do_four_chores, dress, open_game, pay_visits, play_perfect_moves,
+  promise_and_do_chores, spend_tide,
 }
 
 with test_tabs
 
 test "all five originals turn up, and each hears what is still credited to them" {
   tab = open_game()
-  play_five_visits(tab)
+  play_perfect_moves(tab)
   dress(tab, [])
   tab.click("Make your entrance")
 
@@ -31,13 +32,13 @@ test "all five originals turn up, and each hears what is still credited to them"
     ("Taxman", ["Finn, to the one who lent out the cathedral bells −2"]),
   ]
 
-  for (name, remarks) in expected {
+  for i, (name, remarks) in expected {
     expect tab.texts(css("h2")) == ["Enter the {name}"]
     expect tab.texts(css(".about")) == remarks
     expect tab.count(css(".feeling")) == remarks.size
     expect tab.is_visible("A promise is a promise. The {name} is made to wear the staghorn.")
       == (name == "Admiral")
-    tab.click(if name == "Taxman" { "On to the vote" } else { "Next arrival" })
+    tab.click(arrival_buttons[i])
   }
 
   expect tab.texts(css(".epilogue .hearts")) == ["+4", "0", "−3", "−3", "−2"]
@@ -46,7 +47,7 @@ test "all five originals turn up, and each hears what is still credited to them"
 
 test "those who see two Admirals take his promise off him" {
   tab = open_game()
-  play_five_visits(tab)
+  play_perfect_moves(tab)
   tab.click("Make your entrance")
   expect tab.count(css(".stamp")) == 4 and tab.count(css(".owed")) == 0
   expect tab.texts(css(".about")) == ["Otto moves it to you +2", "Maureen moves it to you +2"]
@@ -71,7 +72,7 @@ test "all who see two are stamped, but only one who had credited the original sp
 
 test "turning back in the middle of the arrivals starts them again" {
   tab = open_game()
-  play_five_visits(tab)
+  play_perfect_moves(tab)
   for button in ["Make your entrance", "Next arrival", "Turn back", "Make your entrance"] {
     tab.click(button)
   }
@@ -81,7 +82,7 @@ test "turning back in the middle of the arrivals starts them again" {
 
 test "an original is thanked in each witness's own words, and wears what was promised" {
   tab = open_game()
-  play_five_visits(tab)
+  play_perfect_moves(tab)
   dress(tab, [])
   tab.click("Make your entrance")
   expect tab.texts(css(".said")) == [
@@ -123,6 +124,6 @@ test "a remark worth no hearts leaves the Duchess with neither thanks nor blame"
   expect tab.texts(css(".about")) == ["Pablo, to the one who washed the glasses 0"]
   expect tab.texts(css(".fate")) == [words]
 
-  for button in ["Next arrival"; 3][..] + ["On to the vote"] { tab.click(button) }
+  for button in arrival_buttons[1..] { tab.click(button) }
   expect tab.texts(css(".epilogue p"))[1] == "{words} 0"
 }

@@ -1,13 +1,13 @@
 import test_tabs { css }
 import ../playing {
-  do_four_chores, dress, open_game, play_five_visits, promise_and_do_chores, spend_tide,
+  do_four_chores, dress, open_game, play_perfect_moves, promise_and_do_chores, spend_tide,
 }
 
 with test_tabs
 
 test "the cloakroom says how each neighbor would vote on the outfit that's being tried" {
   tab = open_game()
-  play_five_visits(tab)
+  play_perfect_moves(tab)
   dress(tab, [])
   expect tab.texts(css(".tally"))
     == ["Polly +2", "Otto 0", "Maureen 0", "Pablo +2", "Shelley +3", "Finn +2"]
@@ -26,7 +26,7 @@ test "the cloakroom says how each neighbor would vote on the outfit that's being
 
 test "it warns of a promise that the outfit would claim and break" {
   tab = open_game()
-  play_five_visits(tab)
+  play_perfect_moves(tab)
   expect tab.count(css(".broken")) == 0
   tab.click("Bare back")
   expect tab.texts(css("[aria-label=Otto] .broken")) == ["Broken promise: no staghorn"]
@@ -62,7 +62,7 @@ test "the charts are shown a sense at a time" {
 
 test "the first Tab in the cloakroom goes to the wardrobe" {
   tab = open_game()
-  play_five_visits(tab)
+  play_perfect_moves(tab)
   tab.press("tab")
   expect tab.is_focused("Fire sponge")
 }
@@ -70,7 +70,7 @@ test "the first Tab in the cloakroom goes to the wardrobe" {
 test "on a phone, the stage doesn't hide the rack that the keyboard goes back to" {
   set_time_limit(120s)
   tab = open_game()
-  play_five_visits(tab)
+  play_perfect_moves(tab)
   tab.resize(320, 580)
   tab.scroll_by(css(".wardrobe"), 0.0, 360.0)
   tab.press_in("Vent stones", "shift+tab")

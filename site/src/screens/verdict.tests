@@ -1,6 +1,6 @@
 import test_tabs { BrowserTab, css }
 import ../playing {
-  admiral_and_diva, dress, go_to_the_vote, open_game, play_five_visits, spend_tide, visit,
+  admiral_and_diva, dress, go_to_the_vote, open_game, play_perfect_moves, spend_tide, visit,
 }
 import ../rules/calendar { Ball }
 import ../rules/plays { errand_visits }
@@ -10,7 +10,7 @@ with test_tabs
 
 test "six votes make the crab the guest of honor, and then it can play again" {
   tab = open_game()
-  play_five_visits(tab)
+  play_perfect_moves(tab)
   go_to_the_vote(tab)
   expect tab.texts(css("h2")) == ["Guest of honor"]
   expect tab.texts(css(".count")) == ["6 of 6 voted for you, and you needed 4."]
@@ -22,7 +22,7 @@ test "six votes make the crab the guest of honor, and then it can play again" {
 
 test "a broken promise costs the crab, who can then try another outfit" {
   tab = open_game()
-  play_five_visits(tab)
+  play_perfect_moves(tab)
   dress(tab, ["Tube sponge", "Sea mint"])
   go_to_the_vote(tab)
 
@@ -96,7 +96,7 @@ test "a crab with four, five or six votes smiles, and dances in confetti" {
 
   (pieces, ayes) = each(outfits)
   tab = open_game()
-  play_five_visits(tab)
+  play_perfect_moves(tab)
   dress(tab, pieces)
   go_to_the_vote(tab)
   expect tab.texts(css(".count")) == ["{ayes} of 6 voted for you, and you needed 4."]
