@@ -9,7 +9,7 @@ import ./rules/ball {
 import ./rules/calendar { Tide }
 import ./rules/citizens { Identity, Neighbor, celebrities }
 import ./rules/deeds { Deed, Place }
-import ./rules/drawn { Twist, season_with }
+import ./rules/drawn { Twist, drawn_season, season_with }
 import ./rules/errands { is_errand_done }
 import ./rules/impressions { news }
 import ./rules/memories { Memory, memories, recall }
@@ -62,6 +62,19 @@ test "every screen agrees with the rules, all through a season" {
   tab.click("Gossip")
   expect tab.texts(css("tbody td")) == memories(whole).flat_map(it => gossip_row(whole, it))
   check_strike(tab, whole)
+}
+
+test "the ball on the page agrees with the rules, whatever the season" {
+  set_time_limit(120s)
+  played = drawn_season(each(0..12))
+  tab = open_season(played)
+  for celebrity in celebrities {
+    expect tab.count(css(".remark:not(.realization)")) == left_with(played, celebrity).size
+    expect tab.count(css(".realization")) == reclaimed_from(played, celebrity).size
+    tab.click(css(".onward button"))
+  }
+
+  expect tab.texts(css(".score")) == Neighbor.all.map(it => "{signed(hearts(played, :you, it))} ♥")
 }
 
 // Strikes out the earliest visit that can go, and compares with a season that never had it.

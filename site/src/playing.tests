@@ -1,7 +1,9 @@
 // Steps that the page tests share.
 import test_tabs { BrowserTab, css, open_tab }
+import ./rules/calendar { Ball }
 import ./rules/deeds { Deed }
-import ./rules/plays { perfect_moves, play }
+import ./rules/pearls { Pearl, is_open }
+import ./rules/plays { every_pearl, perfect_moves, play }
 import ./rules/season { Season }
 import ./rules/wardrobe { Outfit }
 import ./words/script { script }
@@ -55,6 +57,18 @@ pub fn pearls_and_seasons(tab: BrowserTab) -> (Text, Int) {
   seen = (tab.texts(css(".pearl-total"))[0], tab.count(css(".season button")))
   tab.click("Back to the reef")
   seen
+}
+
+// Checks all that Seasons says of the pearls.
+pub fn expect_pearls(tab: BrowserTab, won: Set<Pearl>) {
+  if tab.is_visible("Get dressed") { tab.click("Get dressed") }
+  tab.click("Seasons")
+  expect tab.texts(css(".pearl-total")) == ["{won.size} of 15 pearls"]
+  expect tab.texts(css(".season .pearls li")).map(it => not it.ends_with("not won"))
+    == every_pearl.map(it => won.has(it))
+  expect tab.texts(css(".season button"))
+    == Ball.all.filter(it => is_open(won, it)).map(it => "Start the {it.label}")
+  tab.click("Back to the reef")
 }
 
 pub fn do_four_chores(tab: BrowserTab) {

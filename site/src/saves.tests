@@ -52,3 +52,7 @@ pub fn notice(pearls: Int) -> Text {
   if pearls == 0 { return "{lost} No pearls could be recovered." }
   "{lost} You still have {pearls} of 15 pearls."
 }
+
+// What a tab of the one-season game saves when the staghorn is put on.
+pub const old_staghorn = `{"has_begun":true,"season":{"visits":[]},"place":"bakery",`
+  + `"outfit":{"back":"staghorn"},"is_reading":false,"arrivals_seen":0}`
