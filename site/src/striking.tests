@@ -1,4 +1,5 @@
-// Visits struck out on the page, from a new game. Every answer here is the owner's.
+// Visits struck out on the page, from a new game. The expected figures came with the
+// request for this feature, and weren't copied from the program. If one differs, suspect the code.
 import test_tabs { BrowserTab, css, open_tab }
 import ./playing {
   dress, go_to, go_to_the_vote, open_game, pay_visits, pearls_and_seasons, strike, visit,
