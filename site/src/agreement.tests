@@ -3,21 +3,21 @@
 // rules says.
 import test_tabs { BrowserTab, css }
 import ./playing { dress, go_to, labels }
-import ./rules/ball {
-  deeds_of, ending, hearts, is_broken_promise, reputation, votes, votes_for_you, worth,
-}
 import ./rules/calendar { Tide }
 import ./rules/citizens { Identity, Neighbor, celebrities }
 import ./rules/deeds { Deed, Place }
 import ./rules/drawn { Twist, drawn_season, season_with }
 import ./rules/errands { is_errand_done }
+import ./rules/hearts { deeds_of, hearts, reputation, worth }
 import ./rules/impressions { news }
 import ./rules/memories { Memory, memories, recall }
 import ./rules/originals { fate, left_with, pieces_owed, reclaimed_from }
 import ./rules/pearls { pearls_earned }
 import ./rules/plays { play }
+import ./rules/promises { is_broken_promise }
 import ./rules/season { Season }
 import ./rules/visits { Visit }
+import ./rules/votes { ending, votes, votes_for_you }
 import ./rules/wardrobe { Outfit, Piece }
 import ./rules/warnings { warnings }
 import ./saves { open_season, pearls_opening }

@@ -3,7 +3,7 @@ import json
 import random
 import test_tabs { BrowserTab, css, open_blank_tab, open_tab, role }
 import ./playing { expect_pearls, open_game, pearls_and_seasons, visit }
-import ./rules/ball { rehearse }
+import ./rules/cloakroom { rehearse }
 import ./rules/pearls { Pearl }
 import ./rules/plays { bare, errand_visits, every_pearl, five_chores, play, reef_pair }
 import ./rules/progress { Save }

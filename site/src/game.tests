@@ -3,7 +3,7 @@
 import json
 import test_tabs { css, open_tab }
 import ./playing { go_to_the_vote, open_game, play_perfect_moves, see_the_arrivals, visit }
-import ./rules/ball { rehearse }
+import ./rules/cloakroom { rehearse }
 import ./rules/plays { bare, errand_visits, five_chores, perfect_moves, play, reef_pair }
 import ./rules/progress { Save }
 import ./rules/season { Season }

@@ -4,8 +4,8 @@ import json
 import random
 import test_tabs { BrowserTab, open_blank_tab, role }
 import ./playing { act_out, dress, expect_pearls, go_to_the_vote, open_game, pearls_and_seasons }
-import ./rules/ball { rehearse }
 import ./rules/calendar { Ball }
+import ./rules/cloakroom { rehearse }
 import ./rules/pearls { Pearl, is_open, pearls_earned }
 import ./rules/plays { bare, errand_visits, every_pearl, reef_pair }
 import ./rules/progress { Save }

@@ -1,8 +1,8 @@
 // The season's errand, and how things stand with each of the originals.
 import ../art/cast { IdentityPortrait }
-import ../rules/ball { reputation }
 import ../rules/citizens { Identity, celebrities }
 import ../rules/errands { is_errand_done }
+import ../rules/hearts { reputation }
 import ../rules/originals { fate, pieces_owed }
 import ../rules/season { Season }
 import ../words/briefs { brief, done_or_not }

@@ -3,7 +3,7 @@ import fields
 import extra/data_table
 import widgets/dialog
 import ../game
-import ../rules/ball { worth }
+import ../rules/hearts { worth }
 import ../rules/memories { Memory, memories }
 import ../rules/season { Season }
 import ../rules/visits { Evidence }

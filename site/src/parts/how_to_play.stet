@@ -1,8 +1,8 @@
 // The rules, in the player's words.
 import widgets/dialog
-import ../rules/ball { hearts_for_a_vote, votes_for_an_invitation }
 import ../rules/calendar { Ball, Tide }
 import ../rules/pearls { pearls_to_open }
+import ../rules/votes { hearts_for_a_vote, votes_for_an_invitation }
 import ../rules/wardrobe { Piece }
 import ../words/traits { where_to_find }
 

@@ -1,7 +1,7 @@
 // What one neighbor thinks of everyone it knows.
 import ../art/cast { IdentityPortrait }
-import ../rules/ball { hearts_at_the_door }
 import ../rules/citizens { Identity, Neighbor }
+import ../rules/cloakroom { hearts_at_the_door }
 import ../rules/season { Season }
 import ../words/names { capitalized }
 import ./heart_count { Hearts }

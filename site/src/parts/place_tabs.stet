@@ -3,9 +3,10 @@ import icons { Icon }
 import widgets/tabs
 import ../art/cast { IdentityPortrait, NeighborPortrait }
 import ../game
-import ../rules/ball { hearts, votes_for_you }
 import ../rules/calendar { Tide }
 import ../rules/deeds { Place }
+import ../rules/hearts { hearts }
+import ../rules/votes { votes_for_you }
 import ../words/names { capitalized }
 import ./heart_count { Hearts }
 

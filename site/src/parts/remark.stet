@@ -1,7 +1,8 @@
 // What a neighbor says at the ball about one deed, to whoever it credits with it.
 import ../art/cast { NeighborPortrait }
-import ../rules/ball { is_broken_promise, worth }
+import ../rules/hearts { worth }
 import ../rules/memories { Memory }
+import ../rules/promises { is_broken_promise }
 import ../rules/season { Season }
 import ../words/script { remark, script }
 import ./heart_count { Hearts }

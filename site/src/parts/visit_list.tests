@@ -1,6 +1,6 @@
 import test_tabs { BrowserTab, css }
 import ../playing { strike }
-import ../rules/ball { rehearse }
+import ../rules/cloakroom { rehearse }
 import ../rules/plays { bare, errand_visits, perfect_moves, play }
 import ../rules/progress { Save }
 import ../saves { open_saved, open_season }

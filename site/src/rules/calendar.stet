@@ -2,6 +2,8 @@
 import ./citizens { Identity }
 import ./deeds { Place }
 
+// A Ball is one of the five seasons that the player chooses from, and a Season is one play of it.
+// Saves use the same two words, as in {"season":{"ball":"reef"}}.
 pub table Ball | label: Str {
   reef         | "Reef Ball"
   scandal      | "Scandal Ball"

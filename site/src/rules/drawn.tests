@@ -1,12 +1,13 @@
 // Seasons drawn at random, for the tests that compare the page with the rules.
 import random
-import ./ball { ending, is_broken_promise }
 import ./calendar { Ball }
 import ./citizens { celebrities }
 import ./deeds { Deed, Place }
 import ./memories { Memory, memories }
 import ./originals { fate, pieces_owed }
+import ./promises { is_broken_promise }
 import ./season { Season }
+import ./votes { ending }
 import ./wardrobe { Outfit, Piece }
 
 // Things that a screen could get wrong, and that a handful of random seasons might not have.

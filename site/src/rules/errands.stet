@@ -1,6 +1,6 @@
 // Each season's errand. No heart or vote looks at it.
-import ./ball { reputation, worth }
 import ./citizens { Identity, celebrities }
+import ./hearts { reputation, worth }
 import ./memories { memories }
 import ./originals { fate, pieces_owed }
 import ./season { Season }

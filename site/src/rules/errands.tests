@@ -1,6 +1,7 @@
-import ./ball { rehearse, votes }
 import ./calendar { Ball }
+import ./cloakroom { rehearse }
 import ./plays { bare, errand_visits, play }
+import ./votes { votes }
 import ./wardrobe { Piece }
 
 fn enter(ball: Ball, outfit: Outfit) -> Season { rehearse(errand_visits(ball), outfit) }

@@ -1,9 +1,9 @@
 // What one visit does to a witness's mind. A deed's card tells this beforehand, and the story of
 // the visit tells it afterward.
-import ./ball { hearts }
 import ./calendar { Ball }
 import ./citizens { Neighbor }
 import ./deeds { Deed }
+import ./hearts { hearts }
 import ./memories { Memory, credit, memories, recall }
 import ./season { Season }
 import ./visits { Visit }

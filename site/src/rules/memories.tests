@@ -1,4 +1,4 @@
-import ./ball { rehearse }
+import ./cloakroom { rehearse }
 import ./plays { bare, play }
 import ./wardrobe { Outfit }
 

@@ -1,6 +1,6 @@
 // What each of the originals is left to live with.
-import ./ball { worth }
 import ./citizens { Identity }
+import ./hearts { worth }
 import ./memories { Memory, credit, is_in_order, memories }
 import ./season { Season }
 import ./wardrobe { Piece }

@@ -1,5 +1,5 @@
-import ./ball { rehearse }
 import ./citizens { celebrities }
+import ./cloakroom { rehearse }
 import ./plays { bare, chores_and_a_promise, perfect_ball_outfit, perfect_moves, play }
 import ./wardrobe { Outfit }
 

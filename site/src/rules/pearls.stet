@@ -1,8 +1,8 @@
 // The pearls that a play earns, and the seasons that they open.
-import ./ball { ending, votes }
 import ./calendar { Ball }
 import ./errands { is_errand_done }
 import ./season { Season }
+import ./votes { ending, votes }
 
 pub const pearls_to_open = 2
 pub const pearl_count = Ball.all.size * Prize.all.size

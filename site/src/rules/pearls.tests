@@ -1,4 +1,4 @@
-import ./ball { rehearse }
+import ./cloakroom { rehearse }
 import ./plays { bare, errand_visits, perfect_ball_outfit, perfect_moves, play }
 import ./wardrobe { Outfit }
 

@@ -1,8 +1,8 @@
 // The saved game: the season in play, how much of it has been shown, and the pearls won so far.
 import json { Json }
-import ./ball { rehearse }
 import ./calendar { Ball, Tide }
 import ./citizens { celebrities }
+import ./cloakroom { rehearse }
 import ./deeds { Deed, Place }
 import ./memories { memories }
 import ./pearls { Pearl, deserves, is_open, pearls_earned }

@@ -1,4 +1,4 @@
-import ./ball { rehearse }
+import ./cloakroom { rehearse }
 import ./pearls { total_won }
 import ./plays { bare, errand_visits, reef_pair }
 

@@ -1,5 +1,6 @@
-// One game: five visits and then the ball. A season holds only what the player chose. What the
-// neighbors believe is worked out from that, in memories.stet.
+// One play of a season: five visits and then the ball. Its Ball says which of the five seasons is
+// being played. A Season holds only what the player chose. What the neighbors believe is worked out
+// from that, in memories.stet.
 import ./calendar { Ball, Tide }
 import ./deeds { Deed }
 import ./visits { Visit }

@@ -8,8 +8,8 @@ import ../parts/ballroom { Ballroom }
 import ../parts/heart_count { Hearts }
 import ../parts/remark { Remark }
 import ../parts/stage { Thought }
-import ../rules/ball { deeds_of, hearts, worth }
 import ../rules/citizens { Identity, Neighbor, celebrities }
+import ../rules/hearts { deeds_of, hearts, worth }
 import ../rules/memories { Memory }
 import ../rules/originals { fate, left_with, pieces_owed, reclaimed_from }
 import ../rules/wardrobe { Outfit, Piece }

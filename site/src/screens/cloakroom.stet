@@ -11,14 +11,15 @@ import ../parts/heart_count { Hearts }
 import ../parts/opinions { Opinions }
 import ../parts/stage { Thought }
 import ../parts/wardrobe_panel { Wardrobe }
-import ../rules/ball {
-  hearts, is_broken_promise, rehearse, votes, votes_for_an_invitation, votes_for_you,
-}
 import ../rules/citizens { Neighbor }
+import ../rules/cloakroom { rehearse }
 import ../rules/errands { is_errand_done }
+import ../rules/hearts { hearts }
 import ../rules/memories { memories }
+import ../rules/promises { is_broken_promise }
 import ../rules/season { Season }
 import ../rules/senses { Sense }
+import ../rules/votes { votes, votes_for_an_invitation, votes_for_you }
 import ../words/briefs { done_or_not }
 import ../words/names { capitalized }
 

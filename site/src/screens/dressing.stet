@@ -8,9 +8,9 @@ import ../parts/opinions { Opinions }
 import ../parts/place_tabs { PlaceTabs }
 import ../parts/stage { Room }
 import ../parts/wardrobe_panel { Wardrobe }
-import ../rules/ball { hearts_for_a_vote, votes, votes_for_an_invitation }
 import ../rules/calendar { Tide }
 import ../rules/citizens { Neighbor }
+import ../rules/votes { hearts_for_a_vote, votes, votes_for_an_invitation }
 import ../words/briefs { brief }
 import ../words/names { caption, seeming }
 

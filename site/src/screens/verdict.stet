@@ -8,11 +8,12 @@ import ../parts/ballroom { Ballroom }
 import ../parts/finale { Finale }
 import ../parts/heart_count { Hearts }
 import ../parts/remark { Remark }
-import ../rules/ball { ending, hearts, reputation, votes, votes_for_an_invitation, votes_for_you }
 import ../rules/citizens { Neighbor, celebrities }
 import ../rules/errands { is_errand_done }
+import ../rules/hearts { hearts, reputation }
 import ../rules/originals { fate, left_with }
 import ../rules/pearls { is_open, pearls_earned }
+import ../rules/votes { ending, votes, votes_for_an_invitation, votes_for_you }
 import ../rules/wardrobe { Outfit }
 import ../words/briefs { brief, done_or_not }
 import ../words/endings { afterlife, headline, last_word }

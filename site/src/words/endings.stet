@@ -1,8 +1,8 @@
 // How the evening ends.
-import ../rules/ball { Ending }
 import ../rules/calendar { Ball }
 import ../rules/citizens { Identity }
 import ../rules/originals { Fate }
+import ../rules/votes { Ending }
 
 pub table headline(ending: Ending) -> Str {
   :turned_away    => "Not on the list"

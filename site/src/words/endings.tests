@@ -1,6 +1,6 @@
-import ../rules/ball { worth }
 import ../rules/citizens { celebrities }
 import ../rules/drawn { drawn_season }
+import ../rules/hearts { worth }
 import ../rules/originals { fate, left_with }
 
 const negatives: List<Text> = ["no", "not", "nobody", "none", "nothing", "never", "neither"]

@@ -1,5 +1,9 @@
+import ./citizens { Identity }
+import ./cloakroom { rehearse }
 import ./deeds { Deed }
-import ./plays { bare, chores_and_a_promise, five_chores, perfect_ball_outfit, perfect_moves, play }
+import ./hearts { reputation }
+import ./plays { bare, five_chores, perfect_ball_outfit, perfect_moves, play }
+import ./wardrobe { Outfit }
 
 fn your_hearts(season: Season) -> List<Int> { Neighbor.all.map(it => hearts(season, :you, it)) }
 
@@ -33,24 +37,6 @@ test "five votes get an invitation, but not the place of honor" {
   season = rehearse(play(perfect_moves), Outfit { head: :fire_sponge, back: :staghorn })
   expect your_hearts(season) == [2, 2, 0, 2, 2, 2]
   expect ending(season) == :invited
-}
-
-test "a promise can be broken to an onlooker who knew all along that it was the crab" {
-  // Otto takes the hat for the Admiral, but Maureen goes by smell.
-  season = chores_and_a_promise(Outfit { head: :fire_sponge })
-  expect hearts(season, :you, :maureen) == 2
-  expect hearts(rehearse(season, Outfit { back: :staghorn }), :you, :maureen) == 2
-  expect hearts(rehearse(season, bare), :you, :maureen) == -2
-  expect hearts(rehearse(season, bare), :admiral, :otto) == 2
-}
-
-test "a promise counts against the crab who owns up to it without the piece" {
-  season = rehearse(play(perfect_moves), Outfit { head: :fire_sponge })
-  expect hearts(season, :you, :otto) == -2
-
-  // Maureen isn't fooled by the hat alone, so she still holds the Admiral to it.
-  expect hearts(season, :you, :maureen) == 0
-  expect hearts(season, :admiral, :maureen) == 2
 }
 
 // Tries every set of deeds from here on. Their order makes no difference to a bare crab.
