@@ -9,6 +9,7 @@ import ./season { Season }
 import ./visits { Visit }
 import ./wardrobe { Outfit }
 
+// This covers the imported files too. A file of rules needs the line if no other one imports it.
 must not panic
 
 // What the witness believes of a visit as the crab leaves it.

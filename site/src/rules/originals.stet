@@ -5,9 +5,6 @@ import ./memories { Memory, credit, is_in_order, memories }
 import ./season { Season }
 import ./wardrobe { Piece }
 
-// This covers the files that are imported too.
-must not panic
-
 // Everything that anyone still credits to this identity.
 pub fn left_with(season: Season, identity: Identity) -> List<Memory> {
   claim is_in_order(result)

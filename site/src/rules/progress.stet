@@ -9,6 +9,7 @@ import ./pearls { Pearl, deserves, is_open, pearls_earned }
 import ./season { Season, is_remainder }
 import ./wardrobe { Outfit }
 
+// This covers the imported files too. A file of rules needs the line if no other one imports it.
 must not panic
 
 pub type Progress {

@@ -224,16 +224,14 @@ pub proof fn no_dead_end(season: Season) {
 // A save that names no ball is from when there was only the one.
 pub data Choices { ball: Ball = :reef, visits: List<Visit>, ball_outfit: Outfit? }
 
-// A season is saved as the player's choices. Loading makes them again, one at a time, so it
-// rejects any that break the rules.
+// A season is saved as the player's choices. A save may have been written by hand, so loading makes
+// them again, one at a time, and rejects any that break the rules.
 pub Season is StandIn {
   fn stand_in(self) -> Choices {
     Choices { ball: @ball, visits: @visits, ball_outfit: @ball_outfit }
   }
 
   fn from_stand_in(take choices: Choices) -> Season? {
-    // A save may have been written by hand.
-    claim never panics
     claim every saved: Season {
       if saved.stand_in() == old choices { result == saved }
     }

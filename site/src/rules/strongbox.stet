@@ -3,6 +3,7 @@ import json { Json }
 import ./calendar { Ball }
 import ./pearls { Pearl, Prize }
 
+// This covers the imported files too. A file of rules needs the line if no other one imports it.
 must not panic
 
 pub type Strongbox { pub readonly pearls: Set<Pearl> = Set() }

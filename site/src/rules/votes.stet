@@ -28,7 +28,6 @@ pub fn votes(season: Season) -> Int {
 pub type Ending = turned_away | invited | guest_of_honor
 
 pub fn ending(season: Season) -> Ending {
-  claim never panics
   claim (result != :turned_away) == (votes(season) >= 4)
   claim (result == :guest_of_honor) == every neighbor: Neighbor { votes_for_you(season, neighbor) }
 

@@ -92,11 +92,8 @@ pub fn Outfit.without(self, bared: Slot) -> Outfit {
   }
 }
 
-// Where a crab in this outfit is on one sense's chart.
+// Where a crab in this outfit is on one sense's chart. No outfit takes it off the edge.
 pub fn Outfit.position(self, sense: Sense) -> Point {
-  // No outfit takes the crab off the edge of a chart.
-  claim never panics
-
   (head, back, claws) = (shift_of(@head, sense), shift_of(@back, sense), shift_of(@claws, sense))
   point(head.x + back.x + claws.x, head.y + back.y + claws.y)
 }

@@ -4,6 +4,7 @@ import ./season { Season }
 import ./visits { Visit }
 import ./wardrobe { Outfit, Piece }
 
+// This covers the imported files too. A file of rules needs the line if no other one imports it.
 must not panic
 
 pub type Warning = not_owned_yet | too_late | clashes_with(Piece)
