@@ -7,7 +7,7 @@ import ../rules/deeds { Deed, Place }
 import ../rules/impressions { hearts_after, impression }
 import ../rules/visits { Visit }
 import ../rules/warnings { Warning, warnings }
-import ../words/names { caption, signed }
+import ../words/names { caption, piece_name, signed }
 import ../words/script { script }
 import ./heart_count { Hearts }
 
@@ -75,8 +75,8 @@ fn heading(deed: Deed, is_done: Bool, is_open: Bool) -> Text {
 
 fn small_print(deed: Deed) -> Text? {
   match deed.kind {
-    :promise(owed) => "Promise: wear the {owed.label.lower_ascii()} at the ball"
-    :blunder(loot) => "Blunder: you keep the {loot.label.lower_ascii()}"
+    :promise(owed) => "Promise: wear the {piece_name(owed)} at the ball"
+    :blunder(loot) => "Blunder: you keep the {piece_name(loot)}"
     :favor => "Shakes loose what’s on your {(try deed.shakes).name}"
   }
 }
@@ -85,6 +85,6 @@ fn warning_words(warning: Warning) -> Text {
   match warning {
     :not_owned_yet => "You don’t have it yet."
     :too_late => "You can’t get it in time."
-    :clashes_with(piece) => "Clashes with the {piece.label.lower_ascii()}, promised earlier."
+    :clashes_with(piece) => "Clashes with the {piece_name(piece)}, promised earlier."
   }
 }

@@ -7,7 +7,7 @@ import ../rules/originals { fate, pieces_owed }
 import ../rules/season { Season }
 import ../words/briefs { brief, done_or_not }
 import ../words/endings { fate_name }
-import ../words/names { caption, listed }
+import ../words/names { caption, piece_list }
 import ./heart_count { Hearts }
 
 // In the cloakroom the season is a rehearsal, in which the crab has already gone in to the ball.
@@ -33,7 +33,7 @@ pub view ErrandPanel(season: Season) {
 }
 
 view Lot(season: Season, celebrity: Identity) {
-  live owed = pieces_owed(season, celebrity).map(it => "the {it.label.lower_ascii()}")
+  live owed = pieces_owed(season, celebrity)
 
   <li>
     <IdentityPortrait identity={celebrity}/>
@@ -44,7 +44,7 @@ view Lot(season: Season, celebrity: Identity) {
         <Hearts count={reputation(season, celebrity)}/>
       </p>
       <p>{fate_name(fate(season, celebrity))}</p>
-      if not @owed.is_empty() { <p class="owes">"Owes {listed(@owed)}"</p> }
+      if not @owed.is_empty() { <p class="owes">"Owes {piece_list(@owed)}"</p> }
     </div>
   </li>
 }

@@ -7,7 +7,7 @@ import ../rules/hearts { worth }
 import ../rules/memories { Memory, memories }
 import ../rules/season { Season }
 import ../rules/visits { Evidence }
-import ../words/names { capitalized }
+import ../words/names { capitalized, piece_name, tide_number }
 import ../words/script { script }
 import ./heart_count { Hearts }
 import ./visit_list { VisitList }
@@ -59,7 +59,7 @@ pub view Gossip(on.close) {
 
 fn rumor(season: Season, memory: Memory) -> Rumor {
   Rumor {
-    tide: Int(memory.tide) + 1,
+    tide: tide_number(memory.tide),
     witness: memory.witness.label,
     deed: capitalized(script(memory.deed).gossip),
     taken_for: capitalized(memory.taken_for.label),
@@ -71,8 +71,8 @@ fn rumor(season: Season, memory: Memory) -> Rumor {
 fn reason(evidence: Evidence?) -> Text {
   seen = evidence else return ""
   match seen {
-    :slip(tide, piece) => ", since the {piece.label.lower_ascii()} slipped on tide {Int(tide) + 1}"
-    :double(tide) => ", since seeing two on tide {Int(tide) + 1}"
+    :slip(tide, piece) => ", since the {piece_name(piece)} slipped on tide {tide_number(tide)}"
+    :double(tide) => ", since seeing two on tide {tide_number(tide)}"
     :double_at_ball => ", since seeing two at the ball"
   }
 }

@@ -4,6 +4,7 @@ import ../rules/calendar { Ball, Tide }
 import ../rules/pearls { pearls_to_open }
 import ../rules/votes { hearts_for_a_vote, votes_for_an_invitation }
 import ../rules/wardrobe { Piece }
+import ../words/names { timetable_entry }
 import ../words/traits { where_to_find }
 
 pub view Basics() {
@@ -87,8 +88,4 @@ pub view HowToPlay(ball: Ball, on.close) {
       <button class="primary" on.click={on.close()}>"Back to the reef"</button>
     </div>
   </dialog.Dialog>
-}
-
-pub fn timetable_entry(ball: Ball, tide: Tide) -> Text {
-  "{tide.label}: {ball.caller(tide).label} calls at the {ball.calls_at(tide).label}"
 }

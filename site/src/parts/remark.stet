@@ -4,6 +4,7 @@ import ../rules/hearts { worth }
 import ../rules/memories { Memory }
 import ../rules/promises { is_broken_promise }
 import ../rules/season { Season }
+import ../words/names { piece_name }
 import ../words/script { remark, script }
 import ./heart_count { Hearts }
 
@@ -18,7 +19,7 @@ pub view Remark(season: Season, memory: Memory) {
         <Hearts count={worth(season, memory)}/>
       </p>
       if is_broken_promise(season, memory) and memory.deed.kind is :promise(owed) {
-        <p class="broken">"But you came without the {owed.label.lower_ascii()}."</p>
+        <p class="broken">"But you came without the {piece_name(owed)}."</p>
       }
     </div>
   </li>

@@ -3,8 +3,9 @@ import icons { Icon }
 import ../art/cast { IdentityPortrait }
 import ../game
 import ../rules/calendar { Tide }
+import ../words/names { tide_number, timetable_entry }
 import ./gossip { Gossip }
-import ./how_to_play { HowToPlay, timetable_entry }
+import ./how_to_play { HowToPlay }
 import ./seasons { Seasons }
 
 pub view TopBar() {
@@ -20,7 +21,7 @@ pub view TopBar() {
     </hgroup>
     <div class="progress">
       if game.current_tide is some(tide) {
-        <span class="tide-count">"Tide {Int(tide) + 1} of {Tide.all.size}"</span>
+        <span class="tide-count">"Tide {tide_number(tide)} of {Tide.all.size}"</span>
       }
       <Tides/>
     </div>

@@ -2,7 +2,7 @@
 import ../game
 import ../rules/visits { Visit }
 import ../rules/wardrobe { Outfit }
-import ../words/names { capitalized, listed }
+import ../words/names { capitalized, listed, piece_name, tide_number }
 import ../words/script { script }
 
 pub view VisitList(on.strike) {
@@ -15,7 +15,7 @@ pub view VisitList(on.strike) {
 }
 
 view Entry(visit: Visit, on.strike) {
-  live number = Int(visit.tide) + 1
+  live number = tide_number(visit.tide)
   live offer = script(visit.deed).offer
   live wearers = game.season.relying_on(visit.tide)
 
@@ -26,7 +26,7 @@ view Entry(visit: Visit, on.strike) {
         <p class="outfit">{outfit_words(visit.outfit)}</p>
         if visit.deed.kind is :blunder(loot) and not @wearers.is_empty() {
           <p class="needed">
-            "You got the {loot.label.lower_ascii()} here, and wore it later. Strike out {tides_of(@wearers)} first."
+            "You got the {piece_name(loot)} here, and wore it later. Strike out {tides_of(@wearers)} first."
           </p>
         }
       </div>
@@ -46,11 +46,11 @@ view Entry(visit: Visit, on.strike) {
 }
 
 fn outfit_words(outfit: Outfit) -> Text {
-  worn = outfit.pieces().map(piece => piece.label.lower_ascii())
+  worn = outfit.pieces().map(piece_name)
   if worn.is_empty() { "Bare" } else { capitalized(listed(worn)) }
 }
 
 fn tides_of(visits: [Visit]) -> Text {
-  numbers = listed(visits.map(visit => "{Int(visit.tide) + 1}"))
+  numbers = listed(visits.map(visit => "{tide_number(visit.tide)}"))
   if visits.size == 1 { "tide {numbers}" } else { "tides {numbers}" }
 }

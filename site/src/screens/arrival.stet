@@ -14,7 +14,7 @@ import ../rules/memories { Memory }
 import ../rules/originals { fate, left_with, pieces_owed, reclaimed_from }
 import ../rules/wardrobe { Outfit, Piece }
 import ../words/endings { afterlife, announcement }
-import ../words/names { capitalized, listed, signed }
+import ../words/names { capitalized, piece_list, signed }
 import ../words/script { script }
 
 pub view Arrival(celebrity: Identity, outfit: Outfit) {
@@ -38,9 +38,8 @@ pub view Arrival(celebrity: Identity, outfit: Outfit) {
       <h2 tabindex="-1" autofocus>"Enter {celebrity.label}"</h2>
       <p>{announcement(celebrity)}</p>
       if not @owed.is_empty() {
-        pieces = listed(@owed.map(piece => "the {piece.label.lower_ascii()}"))
         <p class="owed">
-          "A promise is a promise. {capitalized(celebrity.label)} is made to wear {pieces}."
+          "A promise is a promise. {capitalized(celebrity.label)} is made to wear {piece_list(@owed)}."
         </p>
       }
       <p class="fate">{afterlife(celebrity, fate(game.season, celebrity))}</p>

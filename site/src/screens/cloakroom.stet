@@ -21,7 +21,7 @@ import ../rules/season { Season }
 import ../rules/senses { Sense }
 import ../rules/votes { votes, votes_for_an_invitation, votes_for_you }
 import ../words/briefs { done_or_not }
-import ../words/names { capitalized }
+import ../words/names { capitalized, piece_name }
 
 pub view Cloakroom() {
   live rehearsal = rehearse(game.season, game.outfit)
@@ -76,7 +76,7 @@ view Voter(neighbor: Neighbor, rehearsal: Season) {
     for memory in memories(rehearsal) key (memory.deed, memory.witness) {
       if memory.witness != neighbor or not is_broken_promise(rehearsal, memory) { continue }
       if memory.deed.kind is :promise(owed) {
-        <p class="broken">"Broken promise: no {owed.label.lower_ascii()}"</p>
+        <p class="broken">"Broken promise: no {piece_name(owed)}"</p>
       }
     }
   </section>

@@ -9,7 +9,7 @@ import ../rules/citizens { Identity, Neighbor }
 import ../rules/impressions { impression, news }
 import ../rules/visits { Evidence, Visit }
 import ../words/greetings { greeting }
-import ../words/names { capitalized }
+import ../words/names { capitalized, piece_name }
 import ../words/script { script }
 
 pub view Outcome(visit: Visit) {
@@ -26,9 +26,7 @@ pub view Outcome(visit: Visit) {
       </blockquote>
       <p>{script(visit.deed).story}</p>
       if visit.loose_slot() is some(slot) and visit.outfit.at(slot) is some(piece) {
-        <p class="twist">
-          "Off with the {piece.label.lower_ascii()}! You scramble back into costume."
-        </p>
+        <p class="twist">"Off with the {piece_name(piece)}! You scramble back into costume."</p>
       }
       if game.ball.calls_at(visit.tide) == @place {
         <p class="twist">
@@ -59,7 +57,7 @@ view Keepsake(visit: Visit) {
       <Swatch piece={owed}/>
       <span>
         "Whoever is held to this promise has to wear the "
-        <b>{owed.label.lower_ascii()}</b>
+        <b>{piece_name(owed)}</b>
         " at the ball."
       </span>
     </p>
