@@ -73,19 +73,6 @@ h1, h2, h3 { font-family: var(--font-heading); font-weight: 700; letter-spacing:
 .story h2 { margin: -0.5rem 0 0; font-size: 1.6rem; line-height: 1.15; }
 .story p { margin: 0; }
 
-dialog.notes {
-  --background: var(--paper);
-  --row-background: var(--paper);
-  width: 60rem;
-  max-width: calc(100vw - 1.5rem);
-  background: var(--paper);
-  color: var(--ink);
-}
-
-dialog.notes h2 { font-size: 1.6rem; }
-dialog.notes select { white-space: normal; line-height: 1.2; }
-dialog.notes .buttons { margin-top: 1rem; }
-
 .pearls { display: flex; flex-wrap: wrap; gap: 0.3rem 0.7rem; margin: 0; padding: 0; list-style: none; }
 .pearls li { display: flex; align-items: center; gap: 0.25rem; margin: 0; font-size: 0.88rem; }
 
@@ -138,7 +125,6 @@ dialog.notes .buttons { margin-top: 1rem; }
 @media (width < 20rem) {
   :root:has(.entrance) { --room-for-bar: 7.5rem; }
   .charts { grid-template-columns: 1fr; gap: 0.75rem; }
-  dialog.notes { padding: 0.9rem; }
 }
 
 /* Drawings */

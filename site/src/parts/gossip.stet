@@ -1,7 +1,6 @@
 // The visits so far, and a table of everything that anyone remembers.
 import fields
 import extra/data_table
-import widgets/dialog
 import ../game
 import ../rules/hearts { worth }
 import ../rules/memories { Memory, memories }
@@ -10,6 +9,7 @@ import ../rules/visits { Evidence }
 import ../words/names { capitalized, piece_name, tide_number }
 import ../words/script { script }
 import ./heart_count { Hearts }
+import ./notes { Notes }
 import ./visit_list { VisitList }
 
 pub data Rumor {
@@ -35,8 +35,7 @@ pub view Gossip(on.close) {
   live rumors = memories(game.season).map(memory => rumor(game.season, memory))
   live table = data_table.table(@rumors, it => "{it.tide}-{it.witness}", @columns)
 
-  <dialog.Dialog class="notes" aria-label="Reef gossip" on.close={on.close()}>
-    <h2 tabindex="-1" autofocus>"Reef gossip"</h2>
+  <Notes title="Reef gossip" on.close={on.close()}>
     if not game.season.visits.is_empty() { <VisitList on.strike={on.close()}/> }
     <data_table.Table
       table={@table}
@@ -51,10 +50,7 @@ pub view Gossip(on.close) {
         }
       }
     </data_table.Table>
-    <div class="buttons">
-      <button class="primary" on.click={on.close()}>"Back to the reef"</button>
-    </div>
-  </dialog.Dialog>
+  </Notes>
 }
 
 fn rumor(season: Season, memory: Memory) -> Rumor {

@@ -1,11 +1,11 @@
 // The rules, in the player's words.
-import widgets/dialog
 import ../rules/calendar { Ball, Tide }
 import ../rules/pearls { pearls_to_open }
 import ../rules/votes { hearts_for_a_vote, votes_for_an_invitation }
 import ../rules/wardrobe { Piece }
 import ../words/names { timetable_entry }
 import ../words/traits { where_to_find }
+import ./notes { Notes }
 
 pub view Basics() {
   <ol class="basics">
@@ -25,8 +25,7 @@ pub view Basics() {
 }
 
 pub view HowToPlay(ball: Ball, on.close) {
-  <dialog.Dialog class="notes" aria-label="How to play" on.close={on.close()}>
-    <h2 tabindex="-1" autofocus>"How to play"</h2>
+  <Notes title="How to play" on.close={on.close()}>
     <Basics/>
     <h3>"Getting found out"</h3>
     <p>
@@ -84,8 +83,5 @@ pub view HowToPlay(ball: Ball, on.close) {
         <li>"{piece.label}: {where_to_find(piece)}"</li>
       }
     </ul>
-    <div class="buttons">
-      <button class="primary" on.click={on.close()}>"Back to the reef"</button>
-    </div>
-  </dialog.Dialog>
+  </Notes>
 }

@@ -1,6 +1,5 @@
 // The five seasons, with the pearls won in each, for the player to choose from.
 import icons { Icon }
-import widgets/dialog
 import ../art/cast { IdentityPortrait }
 import ../art/jewels { PearlIcon }
 import ../game
@@ -9,19 +8,16 @@ import ../rules/pearls { Pearl, Prize, is_open, pearls_to_open }
 import ../words/briefs { brief }
 import ../words/names { caption, pearl_total }
 import ./finale { Finale }
+import ./notes { Notes }
 
 pub view Seasons(on.close) {
-  <dialog.Dialog class="notes" aria-label="Seasons" on.close={on.close()}>
-    <h2 tabindex="-1" autofocus>"Seasons"</h2>
+  <Notes title="Seasons" on.close={on.close()}>
     <p class="pearl-total">{pearl_total(game.pearls)}</p>
     <Finale/>
     <div class="seasons">
       for ball in Ball.all { <Entry ball={ball} on.start={on.close()}/> }
     </div>
-    <div class="buttons">
-      <button class="primary" on.click={on.close()}>"Back to the reef"</button>
-    </div>
-  </dialog.Dialog>
+  </Notes>
 }
 
 view Entry(ball: Ball, on.start) {
