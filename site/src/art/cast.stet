@@ -1,4 +1,4 @@
-// Picks the right drawing for anyone on the reef, either whole or as a round portrait.
+// Picks the right drawing for anyone on the reef, whole, on a stage or as a round portrait.
 import ../rules/citizens { Identity, Neighbor }
 import ../rules/wardrobe { Outfit }
 import ./celebrities
@@ -18,7 +18,7 @@ pub view IdentityFigure(identity: Identity) {
   </g>
 }
 
-pub view NeighborFigure(neighbor: Neighbor) {
+view NeighborFigure(neighbor: Neighbor) {
   <g class="inked">
     match neighbor {
       :polly => <neighbors.Polly/>
@@ -28,6 +28,28 @@ pub view NeighborFigure(neighbor: Neighbor) {
       :shelley => <neighbors.Shelley/>
       :finn => <neighbors.Finn/>
     }
+  </g>
+}
+
+// A neighbor who stands on a stage, turned toward its middle. `shadow` has the shadow's two radii,
+// and `head_start` puts its bobbing out of step. The children are drawn from between its feet.
+pub view NeighborOnStage(
+  neighbor: Neighbor,
+  x: Int,
+  y: Int,
+  scale: F64,
+  shadow: (Int, Int),
+  head_start: Duration = 0ms,
+  children: view(),
+) {
+  <g transform="translate({x} {y})">
+    <ellipse class="shadow" rx={shadow.0} ry={shadow.1}/>
+    <g transform="scale({if x > 450 { -scale } else { scale }} {scale})">
+      <g class="bobbing" style.animation-delay="{-head_start.ms()}ms">
+        <NeighborFigure neighbor={neighbor}/>
+      </g>
+    </g>
+    children()
   </g>
 }
 

@@ -1,5 +1,5 @@
 // The picture of a room, with the crab in the middle and a neighbor on each side.
-import ../art/cast { IdentityFigure, NeighborFigure }
+import ../art/cast { IdentityFigure, NeighborOnStage }
 import ../art/crab { Crab }
 import ../art/scenery { Scenery }
 import ../rules/calendar { Ball }
@@ -44,10 +44,16 @@ view Setting(place: Place, children: view()) {
     aria-label="{place.host.label} and {place.onlooker.label} at the {place.label}"
   >
     <Scenery place={place}/>
-    <Standing neighbor={place.host} x={120} y={362}/>
-    <Standing neighbor={place.onlooker} x={780} y={362}/>
+    <Witness key={place.host.name} neighbor={place.host} x={120}/>
+    <Witness key={place.onlooker.name} neighbor={place.onlooker} x={780}/>
     children()
   </svg>
+}
+
+view Witness(neighbor: Neighbor, x: Int) {
+  <NeighborOnStage neighbor={neighbor} x={x} y={362} scale={1.0} shadow={(70, 10)}>
+    <text class="name-tag" y="27">"{neighbor.label} · {neighbor.sense.name}"</text>
+  </NeighborOnStage>
 }
 
 view Thoughts(place: Place, outfit: Outfit, undeceived: [Neighbor]) {
@@ -61,17 +67,6 @@ view Thoughts(place: Place, outfit: Outfit, undeceived: [Neighbor]) {
       />
     </g>
   }
-}
-
-// A neighbor, turned toward the middle of the stage, with a name tag.
-pub view Standing(neighbor: Neighbor, x: Int, y: Int, scale: F64 = 1.0) {
-  <g key={neighbor.name} transform="translate({x} {y})">
-    <ellipse class="shadow" rx={70.0 * scale} ry={10.0 * scale}/>
-    <g transform="scale({if x > 450 { -scale } else { scale }} {scale})">
-      <g class="bobbing"><NeighborFigure neighbor={neighbor}/></g>
-    </g>
-    <text class="name-tag" y="27">"{neighbor.label} · {neighbor.sense.name}"</text>
-  </g>
 }
 
 // A bubble that shows who a neighbor takes the crab for. Its trail of small bubbles leans to the
