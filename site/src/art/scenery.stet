@@ -2,7 +2,7 @@
 import ../rules/deeds { Place }
 import ./shapes { Limb, Spots, star }
 
-pub view Seabed(water: Literal, far: Literal, sand: Literal = "#f6e3b4") {
+view Seabed(water: Literal, far: Literal, sand: Literal = "#f6e3b4") {
   <rect fill={water} width="900" height="400"/>
   <path
     class="sunbeams"

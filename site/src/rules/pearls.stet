@@ -40,7 +40,7 @@ pub spec fn deserves(season: Season, pearl: Pearl) -> Bool {
     and (pearl.prize != :honor or votes(season) == 6)
 }
 
-pub fn count_won(won: Set<Pearl>, ball: Ball) -> Int {
+fn count_won(won: Set<Pearl>, ball: Ball) -> Int {
   Prize.all.count(prize => won.has(Pearl { ball, prize }))
 }
 

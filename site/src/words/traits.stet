@@ -4,7 +4,7 @@ import ../rules/senses { Sense }
 import ../rules/wardrobe { Piece }
 
 // Such as "spiky, very tall". It's empty if the piece makes no difference to the sense.
-pub fn describe(piece: Piece, sense: Sense) -> Text {
+fn describe(piece: Piece, sense: Sense) -> Text {
   shift = piece.shift(sense)
   leanings = [leaning(shift.x, sense.left, sense.right), leaning(shift.y, sense.down, sense.up)]
   leanings.filter(words => not words.is_empty()).join(", ")
