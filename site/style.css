@@ -9,7 +9,13 @@
   --shaded: #efe8d8;
   --gold: #ffd45c;
   --deep: #0b3042;
+  --abyss: #06202d;
   --foam: #cfe9ea;
+  --panel: #dcefec;       /* A box that's set into the paper */
+  --noteworthy: #fff4d0;  /* Paper that the player shouldn't miss */
+  --trouble: #b3261e;     /* The words of a warning or a broken promise */
+  --achieved: #1d7a4c;    /* A vote that's won, or an errand that's done */
+  --unfavorable: #c9cde8; /* A nay, a grudge, or an errand that isn't done */
   --radius: 0.7rem;
   --font-heading: "Iowan Old Style", "Palatino Linotype", Palatino, Georgia, serif;
   --eyebrow: 700 0.7rem/1.3 var(--font-sans);
@@ -68,7 +74,7 @@ h1, h2, h3 { font-family: var(--font-heading); font-weight: 700; letter-spacing:
 .remark { --portrait: 2.75rem; display: flex; gap: 0.7rem; margin: 0; }
 .said { margin: 0; font: italic 1.05rem/1.3 var(--font-heading); }
 .about { margin: 0.25rem 0 0; font-size: 0.8rem; color: var(--faded); }
-.broken { margin: 0.3rem 0 0; font-size: 0.8rem; font-weight: 700; color: #b3261e; }
+.broken { margin: 0.3rem 0 0; font-size: 0.8rem; font-weight: 700; color: var(--trouble); }
 .story { padding: 1.2rem; font-size: 1rem; }
 .story h2 { margin: -0.5rem 0 0; font-size: 1.6rem; line-height: 1.15; }
 .story p { margin: 0; }
@@ -141,7 +147,7 @@ h1, h2, h3 { font-family: var(--font-heading); font-weight: 700; letter-spacing:
 .spotlight { fill: #fff3b8; opacity: 0.2; }
 .weed { fill: none; stroke-width: 14; stroke-linecap: round; }
 .fizz { fill: #ffffff33; stroke: #ffffffaa; stroke-width: 1.5; opacity: 0; }
-.shadow { fill: #22304a; opacity: 0.16; }
+.shadow { fill: var(--ink); opacity: 0.16; }
 .name-tag { font: 700 17px var(--font-sans); fill: var(--ink); }
 .bubble { fill: var(--tint, #fff); stroke: var(--ink); stroke-width: 3; }
 .stamp { rotate: -12deg; }

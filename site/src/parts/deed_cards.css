@@ -17,13 +17,13 @@
   color: var(--ink);
   text-align: start;
   white-space: normal;
-  box-shadow: 0 4px 0 #06202d;
+  box-shadow: 0 4px 0 var(--abyss);
   transition: transform 0.12s, box-shadow 0.12s;
 }
 
 .deed:enabled:hover {
   transform: translateY(-3px);
-  box-shadow: 0 0 0 3px var(--gold), 0 8px 0 #06202d;
+  box-shadow: 0 0 0 3px var(--gold), 0 8px 0 var(--abyss);
 }
 
 .deed:focus-visible { outline: 3px solid var(--gold); outline-offset: 2px; }
@@ -70,7 +70,7 @@
 .yours { font-weight: 700; color: var(--ink); }
 .ends-at { font-weight: 700; }
 .small-print { margin-top: 0.2rem; font-style: italic; color: var(--faded); }
-.warning { font-weight: 700; color: #b3261e; }
+.warning { font-weight: 700; color: var(--trouble); }
 
 mark {
   display: table;

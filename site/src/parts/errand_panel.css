@@ -11,8 +11,8 @@ p { margin: 0; font-size: 0.82rem; line-height: 1.3; }
   margin: 0.6rem 0 0.4rem;
 }
 
-.judgment { padding: 0.15rem 0.6rem; border-radius: 1rem; background: #c9cde8; font-weight: 700; }
-.done { background: #1d7a4c; color: #fff; }
+.judgment { padding: 0.15rem 0.6rem; border-radius: 1rem; background: var(--unfavorable); font-weight: 700; }
+.done { background: var(--achieved); color: #fff; }
 
 .originals {
   --portrait: 2rem;

@@ -3,7 +3,7 @@
   grid-template-columns: repeat(auto-fit, minmax(min(22rem, 100%), 1fr));
   align-items: center;
   gap: 0.75rem 1.2rem;
-  background: #fff4d0;
+  background: var(--noteworthy);
   box-shadow: inset 0 0 0 4px var(--gold);
 }
 

@@ -51,7 +51,7 @@
   height: 1.15rem;
   padding: 0.15rem;
   border-radius: 50%;
-  background: #1d7a4c;
+  background: var(--achieved);
   color: #fff;
   stroke-width: 4;
 }

@@ -14,7 +14,7 @@
   gap: 0.5rem;
   padding: 0.8rem;
   border-radius: 1rem;
-  background: #dcefec;
+  background: var(--panel);
 }
 
 .season:has(.shut) { background: var(--shaded); }

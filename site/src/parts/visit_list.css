@@ -9,13 +9,13 @@ li {
   margin: 0;
   padding: 0.4rem 0.6rem;
   border-radius: 0.7rem;
-  background: #dcefec;
+  background: var(--panel);
 }
 
 p { margin: 0; font-size: 0.82rem; line-height: 1.3; }
 .paid { font-size: 0.95rem; color: var(--ink); }
 .outfit { color: var(--faded); }
-.needed { font-weight: 700; color: #b3261e; }
+.needed { font-weight: 700; color: var(--trouble); }
 
 button {
   flex: none;

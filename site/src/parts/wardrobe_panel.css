@@ -21,7 +21,7 @@ legend {
   padding: 0.2rem;
   border: 2px solid transparent;
   border-radius: 0.7rem;
-  background: #dcefec;
+  background: var(--panel);
   color: var(--faded);
   transition: transform 0.12s, background 0.12s;
 }

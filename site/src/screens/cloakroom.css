@@ -18,7 +18,7 @@ h3 {
   margin-inline-start: auto;
   padding: 0.15rem 0.5rem;
   border-radius: 1rem;
-  background: #1d7a4c;
+  background: var(--achieved);
   color: #fff;
   font: 700 0.75rem var(--font-sans);
 }

@@ -1,4 +1,4 @@
-.reminder { margin: 0; padding-block: 0.45rem; background: #fff4d0; font-size: 0.88rem; line-height: 1.3; }
+.reminder { margin: 0; padding-block: 0.45rem; background: var(--noteworthy); font-size: 0.88rem; line-height: 1.3; }
 
 /* In one column, the deeds come before the charts. A chart has no control, so the keyboard's order
    is still the order on the screen. */

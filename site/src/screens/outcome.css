@@ -33,6 +33,6 @@ cite {
   gap: 0.6rem;
   padding: 0.4rem 0.6rem;
   border-radius: 0.7rem;
-  background: #dcefec;
+  background: var(--panel);
   font-size: 0.9rem;
 }

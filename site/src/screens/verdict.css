@@ -1,5 +1,5 @@
 .ballot path { stroke: #c99a66; stroke-width: 8; stroke-linecap: round; }
-.ballot rect { fill: #c9cde8; stroke: var(--ink); stroke-width: 4; }
+.ballot rect { fill: var(--unfavorable); stroke: var(--ink); stroke-width: 4; }
 .aye rect { fill: var(--gold); }
 .ballot text { fill: var(--ink); }
 .word { font: 700 40px var(--font-heading); }
@@ -14,7 +14,7 @@
   text-align: center;
 }
 
-.granted { outline-color: #c9921a; background: #fff4d0; }
+.granted { outline-color: #c9921a; background: var(--noteworthy); }
 .invitation h2 { font-size: 2.1rem; font-style: italic; }
 .buttons > * { flex: 1; }
 .buttons > :not(.primary) { background: var(--paper); }
