@@ -41,6 +41,11 @@ h1, h2, h3 { font-family: var(--font-heading); font-weight: 700; letter-spacing:
 }
 
 .paper { padding: 0.8rem 0.9rem; border-radius: 1rem; background: var(--paper); color: var(--ink); }
+.bare-list { margin: 0; padding: 0; list-style: none; }
+.outlined { background: var(--paper); box-shadow: inset 0 0 0 2px var(--ink); font-weight: 700; }
+
+/* Hearts and small print are paler where there's no paper behind them. */
+.on-dark { --faded: #c3dadd; --liked: #ffa8c5; --disliked: #b9c6f2; }
 
 .workbench {
   display: grid;
@@ -66,9 +71,6 @@ h1, h2, h3 { font-family: var(--font-heading); font-weight: 700; letter-spacing:
   display: grid;
   grid-template-columns: repeat(auto-fill, minmax(min(18rem, 100%), 1fr));
   gap: 0.6rem;
-  margin: 0;
-  padding: 0;
-  list-style: none;
 }
 
 .remark { --portrait: 2.75rem; display: flex; gap: 0.7rem; margin: 0; }
@@ -79,7 +81,7 @@ h1, h2, h3 { font-family: var(--font-heading); font-weight: 700; letter-spacing:
 .story h2 { margin: -0.5rem 0 0; font-size: 1.6rem; line-height: 1.15; }
 .story p { margin: 0; }
 
-.pearls { display: flex; flex-wrap: wrap; gap: 0.3rem 0.7rem; margin: 0; padding: 0; list-style: none; }
+.pearls { display: flex; flex-wrap: wrap; gap: 0.3rem 0.7rem; }
 .pearls li { display: flex; align-items: center; gap: 0.25rem; margin: 0; font-size: 0.88rem; }
 
 .eyebrow {

@@ -29,9 +29,6 @@
 .deed:focus-visible { outline: 3px solid var(--gold); outline-offset: 2px; }
 
 .deed:disabled {
-  --faded: #c3dadd;
-  --liked: #ffa8c5;
-  --disliked: #b9c6f2;
   opacity: 1;
   background: #ffffff14;
   color: var(--foam);

@@ -24,6 +24,7 @@ view Card(visit: Visit) {
 
   <button
     class="plain deed"
+    class.on-dark={not @is_open}
     data-deed={@deed.name}
     aria-label={script(@deed).offer}
     aria-describedby="for-{@deed.name} terms-{@deed.name}"

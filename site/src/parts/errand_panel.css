@@ -19,9 +19,6 @@ p { margin: 0; font-size: 0.82rem; line-height: 1.3; }
   display: grid;
   grid-template-columns: repeat(auto-fit, minmax(min(8rem, 100%), 1fr));
   gap: 0.5rem;
-  margin: 0;
-  padding: 0;
-  list-style: none;
 }
 
 li { display: flex; gap: 0.35rem; margin: 0; }

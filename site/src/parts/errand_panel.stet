@@ -26,7 +26,7 @@ pub view ErrandPanel(season: Season) {
         <p class="judgment" class.done={@is_done}>{done_or_not(@is_done)}</p>
       }
     </div>
-    <ul class="originals">
+    <ul class="bare-list originals">
       for celebrity in celebrities { <Lot season={season} celebrity={celebrity}/> }
     </ul>
   </section>

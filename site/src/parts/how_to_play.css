@@ -3,9 +3,7 @@
   grid-template-columns: repeat(auto-fit, minmax(min(12rem, 100%), 1fr));
   gap: 0.75rem 1.75rem;
   width: 100%;
-  margin: 0.3rem 0 0;
-  padding: 0;
-  list-style: none;
+  margin-top: 0.3rem;
   counter-reset: step;
 }
 

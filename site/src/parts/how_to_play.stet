@@ -8,7 +8,7 @@ import ../words/traits { where_to_find }
 import ./notes { Notes }
 
 pub view Basics() {
-  <ol class="basics">
+  <ol class="bare-list basics">
     <li>
       <b>"Dress up"</b>
       "Each neighbor goes by color, outline or smell alone, and takes you for the closest match among those they know."

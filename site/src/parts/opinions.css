@@ -2,9 +2,8 @@
   --portrait: 1.9rem;
   display: grid;
   grid-template-columns: repeat(4, 1fr);
-  margin: 0.3rem 0 0;
-  padding: 0 0.2rem;
-  list-style: none;
+  margin-top: 0.3rem;
+  padding-inline: 0.2rem;
 }
 
 li {

@@ -8,7 +8,7 @@ import ./heart_count { Hearts }
 
 pub view Opinions(season: Season, neighbor: Neighbor, taken_for: Identity) {
   <ul
-    class="opinions"
+    class="bare-list opinions"
     aria-label="What {neighbor.label} thinks of everyone"
     data-of={neighbor.name}
   >

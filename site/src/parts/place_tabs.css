@@ -10,9 +10,6 @@
 }
 
 .places :global([role=tab]) {
-  --faded: #c3dadd;
-  --liked: #ffa8c5;
-  --disliked: #b9c6f2;
   position: relative;
   display: flex;
   align-items: center;
@@ -31,14 +28,7 @@
 }
 
 .places :global([role=tab]:hover) { background: #ffffff33; }
-
-.places :global([role=tab][aria-selected=true]) {
-  --faded: inherit;
-  --liked: inherit;
-  --disliked: inherit;
-  background: var(--paper);
-  color: var(--ink);
-}
+.places :global([role=tab][aria-selected=true]) { background: var(--paper); color: var(--ink); }
 
 .place-name { display: block; font: 700 1rem/1.2 var(--font-heading); }
 .standing { display: block; font-size: 0.8rem; line-height: 1.2; }

@@ -23,7 +23,7 @@ pub view PlaceTabs(tide: Tide) {
       <NeighborPortrait neighbor={place.host}/>
       <span>
         <span class="place-name">{place.label}</span>
-        <span class="standing">
+        <span class="standing" class.on-dark={place != game.place}>
           <span class="host">"{place.host.label} "</span>
           <Hearts count={hearts(game.season, :you, place.host)}/>
         </span>

@@ -1,5 +1,4 @@
 .pearl-total { margin: -0.75rem 0 0.75rem; font-weight: 700; color: var(--ink); }
-.season button { background: var(--paper); box-shadow: inset 0 0 0 2px var(--ink); font-weight: 700; }
 :global(.finale) + .seasons { margin-top: 0.75rem; }
 
 .seasons {
@@ -29,9 +28,6 @@ h3 small { font: var(--eyebrow); text-transform: uppercase; color: var(--faded);
   --portrait: 1.5rem;
   display: grid;
   gap: 0.15rem;
-  margin: 0;
-  padding: 0;
-  list-style: none;
   counter-reset: tide;
 }
 

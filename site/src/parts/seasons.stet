@@ -32,7 +32,7 @@ view Entry(ball: Ball, on.start) {
       if ball == game.ball { " " <small>"In play"</small> }
     </h3>
     <p class="task"><b>"Errand: "</b>{brief(ball).task}</p>
-    <ol class="callers" aria-label="Callers on tides 1 to {Tide.all.size}">
+    <ol class="bare-list callers" aria-label="Callers on tides 1 to {Tide.all.size}">
       for tide in Tide.all {
         <li>
           <IdentityPortrait identity={ball.caller(tide)}/>
@@ -40,7 +40,7 @@ view Entry(ball: Ball, on.start) {
         </li>
       }
     </ol>
-    <ul class="pearls" aria-label="Pearls">
+    <ul class="bare-list pearls" aria-label="Pearls">
       for prize in Prize.all {
         is_won = game.pearls.has(Pearl { ball, prize })
         <li class.won={is_won}>
@@ -53,7 +53,7 @@ view Entry(ball: Ball, on.start) {
       }
     </ul>
     if is_open(game.pearls, ball) {
-      <button on.click={if await game.ask_to_start(ball) { await on.start() }}>
+      <button class="outlined" on.click={if await game.ask_to_start(ball) { await on.start() }}>
         "Start the {ball.label}"
       </button>
     } else if ball.previous() is some(previous) {

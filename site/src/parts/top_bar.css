@@ -23,9 +23,6 @@ h1 { margin: 0; font-size: 1.55rem; font-style: italic; line-height: 1.1; color:
   display: flex;
   align-items: center;
   gap: 0.5rem;
-  margin: 0;
-  padding: 0;
-  list-style: none;
 }
 
 .tides li { display: grid; margin: 0; border-radius: 1rem; }

@@ -56,7 +56,7 @@ pub view TopBar() {
 }
 
 view Tides() {
-  <ol class="tides" aria-label="Tides until the ball">
+  <ol class="bare-list tides" aria-label="Tides until the ball">
     for tide in Tide.all {
       <li
         aria-current={if game.current_tide == tide { "step" } else { "false" }}

@@ -7,7 +7,7 @@ import ../words/script { script }
 
 pub view VisitList(on.strike) {
   <h3 id="your-visits">"Your visits"</h3>
-  <ol class="visits" aria-labelledby="your-visits">
+  <ol class="bare-list visits" aria-labelledby="your-visits">
     for visit in game.season.visits key visit.deed {
       <Entry visit={visit} on.strike={on.strike()}/>
     }
@@ -32,6 +32,7 @@ view Entry(visit: Visit, on.strike) {
       </div>
     </div>
     <button
+      class="outlined"
       aria-label="Strike out tide {@number}: {@offer}"
       aria-describedby="about-{visit.deed.name}"
       disabled={not @wearers.is_empty()}

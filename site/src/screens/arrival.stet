@@ -55,7 +55,7 @@ pub view Arrival(celebrity: Identity, outfit: Outfit) {
       if @believed.is_empty() and @reclaimed.is_empty() {
         <p class="outlook">"Only “Good evening.”"</p>
       }
-      <ul class="remarks">
+      <ul class="bare-list remarks">
         for memory in @believed key (memory.deed, memory.witness) {
           <Remark season={game.season} memory={memory}/>
         }

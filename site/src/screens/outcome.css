@@ -7,7 +7,6 @@
 .impression { --portrait: 3.25rem; display: flex; gap: 0.75rem; }
 .undeceived { box-shadow: inset 0 0 0 4px var(--gold); }
 h3 { margin: 0 0 0.3rem; font-size: 1.1rem; line-height: 1.25; }
-ul { margin: 0; padding: 0; list-style: none; }
 
 blockquote {
   margin: 0;

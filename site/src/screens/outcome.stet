@@ -76,7 +76,7 @@ view Impression(visit: Visit, witness: Neighbor) {
     <NeighborPortrait neighbor={witness}/>
     <div>
       <h3>{conclusion(witness, @fresh.taken_for, @fresh.evidence)}</h3>
-      <ul>
+      <ul class="bare-list">
         for memory in news(game.season, visit, witness) key memory.deed {
           <li>
             "{capitalized(memory.credited_to().label)} {script(memory.deed).gossip}. "

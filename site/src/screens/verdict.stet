@@ -68,7 +68,7 @@ pub view Verdict(outfit: Outfit) {
       if @yours.is_empty() {
         <p class="outlook">"Nothing. As far as anyone knows, you have never done a thing."</p>
       }
-      <ul class="remarks">
+      <ul class="bare-list remarks">
         for memory in @yours key (memory.deed, memory.witness) {
           <Remark season={game.season} memory={memory}/>
         }
@@ -92,7 +92,7 @@ view Winnings() {
       if @earned.is_empty() { "This play earns no pearl" } else { "This play earns" }
     </h3>
     if not @earned.is_empty() {
-      <ul class="pearls">
+      <ul class="bare-list pearls">
         for pearl in @earned key pearl.prize {
           <li><PearlIcon prize={pearl.prize}/>{pearl.prize.label}</li>
         }
