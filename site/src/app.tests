@@ -9,6 +9,24 @@ import ./saves { open_saved }
 
 with test_tabs
 
+test "the first visit plays just as README.md shows it" {
+  tab = open_game()
+  expect tab.texts(css("[aria-selected=true] .place-name")) == ["Bakery"]
+  for piece in admiral_and_diva { tab.click(piece) }
+  expect tab.texts(css(".name-tag")) == ["Polly · color", "Otto · outline"]
+  expect tab.texts(css(".thought text")) == ["Admiral", "Diva"]
+  expect tab.texts(css("[data-deed=order_queue] .forecast"))
+    == ["Polly +2 to you Found out!", "Otto −2 to Diva"]
+
+  tab.click("Order the queue into line")
+  expect tab.is_visible("Just then, the Admiral walks in. The real one.")
+  expect tab.is_visible("Polly saw two of the Admiral. One was you all along!")
+  expect tab.is_visible("Otto is sure that it was the Diva.")
+
+  tab.click("Next tide")
+  expect tab.has_text(css(".goal"), "Votes so far: 1.")
+}
+
 fn fits(tab: BrowserTab) -> Bool { not tab.overflows_horizontally(css("html")) }
 
 test "every screen fits a phone, and opens at its top" {
